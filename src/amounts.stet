@@ -4,8 +4,8 @@
 import decimal
 
 // What the clerk enters. Usd stops below a trillion so that any value times any rate fits an i128.
-type Dollars = Decimal(2)
-type Mills = Decimal(6)
+pub type Dollars = Decimal(2)
+pub type Mills = Decimal(6)
 pub type Usd = Dollars where 0 <= it <= 999_999_999_999.99
 pub type Cap = Mills where 0 <= it <= 1000
 pub type Unit = Mills where 0 < it <= 1000
