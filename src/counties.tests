@@ -1,5 +1,5 @@
 // Worksheets for the other tests.
-import ./amounts { Cap, Unit, Usd }
+import ./amounts { Cap, Dollars, Mills, Unit, Usd }
 import ./names { Name }
 import ./worksheet { Area, Home, Worksheet }
 
@@ -27,5 +27,48 @@ pub fn small_county(cap: Cap?) -> Worksheet {
   )
   sheet.put_home(none, Home { name: named("Cottage"), value: 100_000, area: 0 })
   sheet.put_home(none, Home { name: named("Farmhouse"), value: 250_000, area: 1 })
+  sheet
+}
+
+// A generated county. It has few areas and requests of like size, so that districts overlap and the
+// cap usually cuts some of them and not all.
+pub data Sketch {
+  cap_tenths: u8?,
+  unit: SketchUnit,
+  values: [u16; 5],
+  districts: List<SketchDistrict>,
+}
+
+pub data SketchDistrict { request: u8, covers: [Bool; 5] }
+
+pub table SketchUnit | unit: Unit {
+  fine               | 0.001
+  tenth              | 0.1
+  odd                | 0.35
+  whole              | 1
+}
+
+pub fn Sketch.worksheet(self) -> Worksheet {
+  var sheet = Worksheet.new()
+  sheet.cap = @cap_tenths.map(tenths => Mills.units(Int(tenths) * 100_000))
+  sheet.unit = @unit.unit
+  for at, value in @values {
+    sheet.put_area(none, Area {
+      name: named("Area {at}"),
+      value: Dollars.units(Int(value) * 10_001),
+    })
+
+    sheet.put_home(none, Home {
+      name: named("Home {at}"),
+      value: Dollars.units(Int(value) * 997),
+      area: at,
+    })
+  }
+
+  for at, district in @districts.first_items(8) {
+    sheet.put_district(none, named("District {at}"), Dollars.units(Int(district.request) * 1_003))
+    for area, is_covered in district.covers { sheet.set_coverage(at, area, is_covered) }
+  }
+
   sheet
 }

@@ -1,5 +1,6 @@
 // The rates that a worksheet comes to, and what each district raises with them.
 import ./amounts { Cents, Rate, Unit, Usd, rate_scale }
+import ./trimming { Trimmed, combined_from, round_down }
 import ./worksheet { Area, District, Worksheet }
 
 // The lists have an item for each of the sheet's districts. A table holds its own worksheet, so it
@@ -10,12 +11,39 @@ pub type LevyTable {
   pub readonly bases: List<Cents>,
   // What the rate would be with no cap.
   pub readonly needed_rates: List<Rate>,
+  // The district's one rate, for all of its areas.
+  pub readonly rates: List<Rate>,
+  // If the district was cut, the area that forced it.
+  pub readonly forced_by: List<Size?>,
 }
-  claim @bases.size == @sheet.districts.size and @needed_rates.size == @bases.size
+  claim @sheet.districts.size == @bases.size == @needed_rates.size == @rates.size == @forced_by.size
   claim every at, district in @sheet.districts { @bases[at] == base_of(district, @sheet.areas) }
 
   claim every at, district in @sheet.districts {
     is_rounded_down(@needed_rates[at], district.request.units, @bases[at], @sheet.unit.units)
+  }
+
+  claim every at, rate in @rates {
+    0 <= rate <= @needed_rates[at] and rate % @sheet.unit.units == 0
+  }
+
+  // No area is over the cap.
+  claim if @sheet.cap is some(cap) {
+    every area in 0..@sheet.areas.size {
+      combined_from(0, area, @sheet.districts, @rates) <= cap.units
+    }
+  }
+
+  // A district is cut only if one more unit would put an area of its own over the cap, even without
+  // the districts that come before it.
+  claim every at, rate in @rates {
+    match @forced_by[at] {
+      none => rate == @needed_rates[at]
+      some(area) => rate < @needed_rates[at]
+        and @sheet.districts[at].areas.has(area)
+        and @sheet.cap is some(cap)
+        and combined_from(at, area, @sheet.districts, @rates) + @sheet.unit.units > cap.units
+    }
   }
 
 spec fn base_of(district: District, areas: [Area]) -> Int {
@@ -37,7 +65,24 @@ pub fn LevyTable.of(take sheet: Worksheet) -> LevyTable {
     bases.size,
     at => needed_rate(sheet.districts[at].request, bases[at], sheet.unit),
   )
-  LevyTable { sheet, bases, needed_rates }
+  trimmed = match sheet.cap {
+    some(cap) => trimming.trim(sheet.districts, sheet.areas.size, needed_rates, cap, sheet.unit)
+    none => Trimmed { rates: needed_rates, forced_by: List.filled(bases.size, none) }
+  }
+
+  LevyTable { sheet, bases, needed_rates, rates: trimmed.rates, forced_by: trimmed.forced_by }
+}
+
+// No district is cut for an area where one that's earlier in the order still collects anything.
+pub proof fn nobody_is_cut_out_of_turn(table: LevyTable, earlier: Size, cut: Size, area: Size) {
+  require earlier < cut < table.rates.size and table.forced_by[cut] == some(area)
+  require table.sheet.districts[earlier].areas.has(area)
+
+  claim table.rates[earlier] == 0
+
+  trimming.earlier_rates_add(0, earlier, area, table.sheet.districts, table.rates)
+  trimming.earlier_rates_add(earlier + 1, cut, area, table.sheet.districts, table.rates)
+  prove table.rates[earlier] < table.sheet.unit.units
 }
 
 fn tax_base(district: District, areas: [Area]) -> Cents {
@@ -53,5 +98,3 @@ fn needed_rate(request: Usd, base: Cents, unit: Unit) -> Rate {
   if base == 0 { return 0 }
   round_down(i128(request.units) * rate_scale / base, unit)
 }
-
-fn round_down(rate: Rate, unit: Unit) -> Rate { rate - rate % unit.units }

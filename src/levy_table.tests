@@ -1,4 +1,4 @@
-import ./counties { county, small_county }
+import ./counties { Sketch, county, small_county }
 
 // Rates are counted in millionths of a mill.
 const mill = 1_000_000
@@ -21,4 +21,70 @@ test "a rate rounds down to the unit, however near the next one is" {
 test "a district with nothing to tax has no rate" {
   sheet = county(none, [("Marsh", 0)], [("Fire", 100, [0]), ("Port", 100, [])])
   expect LevyTable.of(sheet).needed_rates == [0, 0]
+}
+
+test "a sum that just meets the cap isn't trimmed" {
+  table = LevyTable.of(small_county(17))
+  expect table.rates == table.needed_rates and table.forced_by == [none, none, none]
+}
+
+test "districts give way in order, each down to zero before the next" {
+  expect LevyTable.of(small_county(16)).rates == [1 * mill, 5 * mill, 10 * mill]
+  expect LevyTable.of(small_county(14)).rates == [0, 4 * mill, 10 * mill]
+  expect LevyTable.of(small_county(9)).rates == [0, 0, 9 * mill]
+  expect LevyTable.of(small_county(0)).rates == [0, 0, 0]
+}
+
+test "another order puts the cut on another district" {
+  var sheet = small_county(16)
+  sheet.swap_districts(0, 1)
+  table = LevyTable.of(sheet)
+  expect table.rates == [4 * mill, 2 * mill, 10 * mill] and table.forced_by == [0, none, none]
+}
+
+test "a cap between two units is rounded down too" {
+  var sheet = small_county(16.99)
+  sheet.unit = 0.5
+  expect LevyTable.of(sheet).rates == [1_500_000, 5 * mill, 10 * mill]
+}
+
+test "an early district keeps its rate when a later cut makes room for it" {
+  // They need 3, 8 and 6 mills. East cuts Fire to 4, which brings West from 11 down to 7.
+  sheet = county(
+    10,
+    [("West", 1_000_000), ("East", 1_000_000)],
+    [("Park", 3_000, [0]), ("Fire", 16_000, [0, 1]), ("School", 6_000, [1])],
+  )
+  table = LevyTable.of(sheet)
+  expect table.rates == [3 * mill, 4 * mill, 6 * mill] and table.forced_by == [none, 1, none]
+}
+
+// Does what a clerk might by hand. It trims from the front of the order, a unit at a time, and then
+// from the back hands back each unit that turns out to fit.
+fn trimmed_by_hand(sheet: Worksheet, needed: [Rate], cap: Rate) -> List<Rate> {
+  unit = sheet.unit.units
+  var rates = needed.map(rate => min(rate, cap / unit * unit))
+  for at in 0..rates.size {
+    while rates[at] > 0 and is_over(sheet, rates, at, cap) { rates[at] -= unit }
+  }
+
+  for at in reverse 0..rates.size {
+    while rates[at] < needed[at] and not is_over(sheet, rates, at, cap - unit) { rates[at] += unit }
+  }
+
+  rates
+}
+
+fn is_over(sheet: Worksheet, rates: [Rate], district: Size, limit: Rate) -> Bool {
+  sheet.districts[district].areas.any(
+    area => sheet.districts_over(area).sum(at => rates[at]) > limit
+  )
+}
+
+test "the rates match trimming by hand" (sketch: Sketch) {
+  var sheet = sketch.worksheet()
+  sheet.unit = max(sheet.unit, 0.1)  // A unit at a time is too slow with a finer one.
+  table = LevyTable.of(sheet)
+  cap = sheet.cap else return
+  expect table.rates == trimmed_by_hand(sheet, table.needed_rates, cap.units)
 }
