@@ -35,6 +35,8 @@ pub fn Worksheet.new() -> Worksheet { Worksheet {} }
 
 // Returns the positions of the districts that cover an area, in the order of trimming.
 pub fn Worksheet.districts_over(self, area: Size) -> List<Size> {
+  claim result == range_list(0, @districts.size).filter(at => @districts[at].areas.has(area))
+
   var covering = List<Size>()
   for at, district in @districts {
     if district.areas.has(area) { covering.push(at) }

@@ -1,0 +1,87 @@
+// A sample home's bill, with a line for each district that covers it.
+import ./amounts { Cents, Rate, Usd, rate_scale }
+import ./levy_table { LevyTable }
+import ./trimming { combined_from }
+import ./worksheet { Home }
+
+// `taxes` has the amount for each of `districts`.
+pub data Bill { districts: List<Size>, taxes: List<Cents>, total: Cents, total_without_cap: Cents }
+
+pub fn Bill.of(table: LevyTable, home: Home) -> Bill {
+  require home.area < table.sheet.areas.size
+
+  claim result.districts
+    == range_list(0, table.rates.size).filter(at => table.sheet.districts[at].areas.has(home.area))
+  claim result.taxes.size == result.districts.size and result.taxes.sum() == result.total
+  claim every line, district in result.districts {
+    is_within_a_cent(result.taxes[line], home.value.units * table.rates[district])
+  }
+
+  claim result.total == nearest_cent(
+    home.value.units * combined_from(0, home.area, table.sheet.districts, table.rates)
+  )
+
+  // Nobody pays more than the cap's share of their home's value.
+  claim if table.sheet.cap is some(cap) {
+    result.total <= nearest_cent(home.value.units * cap.units)
+  }
+
+  districts = table.sheet.districts_over(home.area)
+  rates = districts.map(at => table.rates[at])
+  proof filter_sum(
+    range_list(0, table.rates.size),
+    at => table.sheet.districts[at].areas.has(home.area),
+    at => table.rates[at],
+  )
+  prove rates.sum() == combined_from(0, home.area, table.sheet.districts, table.rates)
+  (taxes, total) = itemize(home.value, rates)
+  (_, total_without_cap) = itemize(home.value, districts.map(at => table.needed_rates[at]))
+  Bill { districts, taxes, total, total_without_cap }
+}
+
+// `exact` is a value times a rate.
+spec fn nearest_cent(exact: Int) -> Int { (exact + rate_scale / 2) / rate_scale }
+
+spec fn is_within_a_cent(tax: Int, exact: Int) -> Bool {
+  exact - rate_scale < tax * rate_scale < exact + rate_scale
+}
+
+// Returns the tax at each rate, and the total. Each line is rounded down, and then the cents that
+// the total still needs go to the lines that lost the most, or in a tie to the first.
+fn itemize(value: Usd, rates: [Rate]) -> (List<Cents>, Cents) {
+  proved require every rate in rates { rate >= 0 }
+
+  claim result.0.size == rates.size and result.0.sum() == result.1
+  claim result.1 == nearest_cent(value.units * rates.sum())
+  claim every line, rate in rates { is_within_a_cent(result.0[line], value.units * rate) }
+
+  var taxes = List<Cents>(), fractions = List<i128>()
+  for line, rate in rates {
+    invariant taxes.size == line and fractions.size == line
+    invariant taxes.sum() * rate_scale + fractions.sum() == value.units * rates[..line].sum()
+    invariant every done in 0..line {
+      0 <= fractions[done] < rate_scale
+        and taxes[done] * rate_scale + fractions[done] == value.units * rates[done]
+    }
+
+    exact = rate * value.units
+    taxes.push(exact / rate_scale)
+    fractions.push(exact % rate_scale)
+  }
+
+  total = taxes.sum() + (fractions.sum() + rate_scale / 2) / rate_scale
+  while taxes.sum() < total {
+    invariant taxes.size == rates.size and fractions.size == rates.size and taxes.sum() <= total
+    invariant taxes.sum() * rate_scale + fractions.sum() == value.units * rates.sum()
+    invariant every line in 0..rates.size {
+      -rate_scale < fractions[line] < rate_scale
+        and taxes[line] * rate_scale + fractions[line] == value.units * rates[line]
+    }
+
+    line = fractions.find_max_by(fraction => fraction) else panic("a bill with no lines is zero")
+    taxes[line] += 1
+    fractions[line] -= rate_scale
+  }
+
+  (taxes, total)
+}
