@@ -1,0 +1,94 @@
+// The table of rates, and the reason for the selected district's shortfall.
+import extra/term_ui as ui
+import ./amounts { Cents, dollars, mills }
+import ./app { App }
+import ./cells { Row, name_column, number_column, word_column }
+import ./levy_table { LevyTable }
+import ./revenue { Revenue }
+
+pub fn show(edit app: App) {
+  table = app.table
+  ui.panel("Districts, first to be trimmed at the top", height: :fill, () => {
+    if table.rates.is_empty() { return cells.hint("No districts yet. Press a to add one.") }
+    columns = [
+      number_column("#"),
+      name_column("District"),
+      number_column("Request"),
+      number_column("Needed"),
+      number_column("Rate"),
+      number_column("Shortfall"),
+      word_column("Cause"),
+    ]
+    app.district =
+      cells.table("districts", columns, table.rates.size, app.district, at => row(table, at))
+    ui.label(totals(table), style: cells.muted_style)
+  })
+
+  district = table.sheet.districts.get(app.district) else return
+  ui.panel(district.name.text, height: :fixed(7), padding: (1, 0), () => {
+    for sentence in explanation(table, app.district) { ui.text(sentence) }
+  })
+}
+
+fn row(table: LevyTable, at: Size) -> Row {
+  district = table.sheet.districts[at]
+  Row {
+    cells: [
+      "{at + 1}",
+      district.name.text,
+      dollars(district.request.units),
+      mills(table.needed_rates[at], table.sheet.unit),
+      mills(table.rates[at], table.sheet.unit),
+      dollars(Revenue.of(table, at).shortfall),
+      cause(table, at),
+    ],
+    is_capped: table.forced_by[at] is not none,
+  }
+}
+
+fn cause(table: LevyTable, at: Size) -> Str {
+  if table.forced_by[at] is not none { return "CAP" }
+  if Revenue.of(table, at).shortfall == 0 { return "" }
+  if table.bases[at] == 0 { "no value" } else { "rounding" }
+}
+
+fn totals(table: LevyTable) -> Text {
+  var raised: Cents = 0, shortfall: Cents = 0
+  for at in 0..table.rates.size {
+    money = Revenue.of(table, at)
+    raised += money.raised
+    shortfall += money.shortfall
+  }
+
+  "In all, they raise ${dollars(raised)} and are short ${dollars(shortfall)}."
+}
+
+fn explanation(table: LevyTable, at: Size) -> List<Text> {
+  areas = table.sheet.districts[at].areas
+  if areas.is_empty() {
+    return ["Covers no area, so it raises nothing. Press Space to choose its areas."]
+  }
+
+  if table.bases[at] == 0 {
+    return ["Its areas have no taxable value, so it raises nothing."]
+  }
+
+  money = Revenue.of(table, at)
+  raises = "Raises ${dollars(money.raised)} on ${dollars(table.bases[at])} of value in {areas.size.with_noun("area", "areas")}."
+  tightest = table.forced_by[at] else return [
+    raises,
+    "Loses nothing to the cap, and ${dollars(money.lost_to_rounding)} to rounding.",
+  ]
+
+  cut = mills(table.needed_rates[at] - table.rates[at], table.sheet.unit)
+  others = areas.keys()
+    .sorted()
+    .filter(area => area != tightest)
+    .map(area => table.sheet.areas[area].name.text)
+  reach = if others.is_empty() { "" } else { " The cut also reaches {others.join(", ")}." }
+  [
+    raises,
+    "Loses ${dollars(money.lost_to_cap)} to the cap, and ${dollars(money.lost_to_rounding)} to rounding.",
+    "Cut by {cut} to keep {table.sheet.areas[tightest].name.text} within the cap.{reach}",
+  ]
+}

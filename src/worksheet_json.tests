@@ -1,0 +1,48 @@
+import ./counties { Sketch, small_county }
+
+const example: [u8] = embed "../examples/cedar-county.json"
+
+test "a worksheet reads back as it was saved" (
+  sketch: Sketch,
+  cap: Cap?,
+  unit: Unit,
+  value: Usd,
+  text: Text,
+) {
+  var sheet = sketch.worksheet()
+  sheet.cap = cap
+  sheet.unit = unit
+  if Name.read("The {text}") is some(name) { sheet.put_area(0, Area { name, value }) }
+  expect decode(encode(sheet)) == sheet
+}
+
+test "the example county can be read" {
+  sheet = decode(example)
+  expect sheet.cap == 22.5 and sheet.districts_over(3) == [1, 5, 6] and sheet.homes[2].area == 3
+}
+
+// Returns why the small county's file is refused after an edit.
+fn reason_after(before: Str, after: Str) -> Text {
+  edited = encode(small_county(16)).replace(before, after)
+  _ = decode(edited) catch e { return e.reason }
+  "accepted"
+}
+
+test "a slip in an edited file is refused with its reason" {
+  expect reason_after(`"area": "Farms"`, `"area": "Farm"`) == `There's no area named "Farm".`
+  expect reason_after(`"name": "Hills"`, `"name": "Hill"`) == `There's no area named "Hills".`
+  expect reason_after(`"Town"`, `"fire"`) == "The name Fire is already in use."
+  expect reason_after(`"Town"`, `" "`) == `The name " " is blank or has a control character.`
+  expect reason_after("8000.00", each("-1", "0.001", "1e12")).contains("districts[0].request")
+  expect reason_after("0.001000", "0").contains("unit")
+}
+
+test "a misspelled cap isn't taken for no cap" {
+  expect reason_after(`"cap"`, `"cpa"`).contains("isn't known")
+}
+
+test "a damaged file is read or refused" (position: u16, byte: u8) {
+  var contents = copy example
+  contents[Int(position) % contents.size] = byte
+  _ = decode(contents) catch _ { return }
+}
