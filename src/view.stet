@@ -2,19 +2,37 @@
 import extra/term_ui as ui
 import extra/tui { Style }
 import ./amounts { mills }
-import ./app { App }
+import ./app { App, Tab }
+import ./areas_view
 import ./districts_view
+import ./homes_view
 import ./worksheet { Worksheet }
 
 pub fn show(edit app: App) {
   ui.row(gap: 2, () => {
+    tab_bar(edit app)
     ui.spacer()
     ui.label(limits(app.table.sheet), style: Style { bold: true })
   })
 
-  districts_view.show(edit app)
+  match app.tab {
+    :districts => districts_view.show(edit app)
+    :areas => areas_view.show(edit app)
+    :homes => homes_view.show(edit app)
+  }
+
   if ui.is_pressed(:char('q'), help: "quit") { ui.quit() }
   ui.key_help()
+}
+
+fn tab_bar(edit app: App) {
+  var position: Size = Int(app.tab)
+  ui.tabs("tabs", ["1 Districts", "2 Areas", "3 Homes"], edit position, takes_focus: false)
+  for at, digit in "123".char_list() {
+    if ui.is_pressed(:char(digit)) { position = at }
+  }
+
+  app.tab = Tab.all[position]
 }
 
 fn limits(sheet: Worksheet) -> Text {

@@ -45,3 +45,31 @@ test "a shortfall that isn't the cap's doing has its own cause" {
   expect screen.has("1 Fire 10,000.00 3.333 3.333 1.00 rounding")
   expect screen.has("2 Port 75.00 0.000 0.000 75.00 no value")
 }
+
+test "an area shows its combined rate, and the cuts that reach it from elsewhere" {
+  var clerk = Clerk(small_county(16))
+  screen = clerk.press("2")
+  expect screen[3..6] == [
+    "Village 1,000,000.00 17.000 16.000 0.000 AT CAP",
+    "Farms 3,000,000.00 12.000 11.000 5.000",
+    "Hills 2,000,000.00 10.000 10.000 6.000",
+  ]
+  expect screen.has("Fire 2.000 1.000 this area")
+  expect clerk.press(down).has("Fire 2.000 1.000 Village")
+}
+
+test "a home shows its bill with and without the cap, and the lines that make it up" {
+  var clerk = Clerk(small_county(16))
+  screen = clerk.press("3{down}")
+  expect screen[3..5] == [
+    "Cottage Village 100,000.00 1,700.00 1,600.00 100.00",
+    "Farmhouse Farms 250,000.00 3,000.00 2,750.00 250.00",
+  ]
+  expect screen.has("Fire 2.000 1.000 250.00") and screen.has("School 10.000 10.000 2,500.00")
+  expect screen.has("Total $2,750.00")
+}
+
+test "each tab of an empty worksheet says what to do" {
+  var clerk = Clerk(Worksheet.new())
+  expect clerk.press(each("1", "2", "3")).any(line => line.contains("Press a to add"))
+}

@@ -1,0 +1,78 @@
+// Each area's combined rate against the cap, and the districts that make up the selected one's.
+import extra/term_ui as ui
+import ./amounts { dollars, mills }
+import ./app { App }
+import ./cells { Row, name_column, number_column, word_column }
+import ./levy_table { LevyTable }
+
+pub fn show(edit app: App) {
+  table = app.table
+  ui.panel("Areas", height: :fill, () => {
+    if table.sheet.areas.is_empty() { return cells.hint("No areas yet. Press a to add one.") }
+    columns = [
+      name_column("Area"),
+      number_column("Taxable value"),
+      number_column("Needed"),
+      number_column("Combined"),
+      number_column("Room"),
+      word_column(""),
+    ]
+    app.area =
+      cells.table("areas", columns, table.sheet.areas.size, app.area, at => area_row(table, at))
+  })
+
+  area = table.sheet.areas.get(app.area) else return
+  ui.panel("Districts that cover {area.name.text}", height: :fill, () => {
+    covering = table.sheet.districts_over(app.area)
+    if covering.is_empty() { return cells.hint("None. Press Space to choose them.") }
+    columns = [
+      name_column("District"),
+      number_column("Needed"),
+      number_column("Rate"),
+      name_column("Cut forced by"),
+    ]
+    app.line = cells.table(
+      "covering",
+      columns,
+      covering.size,
+      app.line,
+      line => district_row(table, covering[line], app.area),
+    )
+  })
+}
+
+fn area_row(table: LevyTable, at: Size) -> Row {
+  area = table.sheet.areas[at]
+  unit = table.sheet.unit
+  covering = table.sheet.districts_over(at)
+  combined = covering.sum(district => table.rates[district])
+  room = table.sheet.cap.map(cap => cap.units - combined)
+  is_full = room is some(left) and left < unit.units
+  Row {
+    cells: [
+      area.name.text,
+      dollars(area.value.units),
+      mills(covering.sum(district => table.needed_rates[district]), unit),
+      mills(combined, unit),
+      if room is some(left) { mills(left, unit) } else { "" },
+      if is_full { "AT CAP" } else { "" },
+    ],
+    is_capped: is_full,
+  }
+}
+
+fn district_row(table: LevyTable, district: Size, area: Size) -> Row {
+  Row {
+    cells: [
+      table.sheet.districts[district].name.text,
+      mills(table.needed_rates[district], table.sheet.unit),
+      mills(table.rates[district], table.sheet.unit),
+      match table.forced_by[district] {
+        none => ""
+        some(tightest) if tightest == area => "this area"
+        some(tightest) => table.sheet.areas[tightest].name.text
+      },
+    ],
+    is_capped: table.forced_by[district] is not none,
+  }
+}

@@ -1,0 +1,77 @@
+// What the cap saves each sample home, and the selected one's bill.
+import extra/term_ui as ui
+import extra/tui { Style }
+import ./amounts { dollars, mills }
+import ./app { App }
+import ./bills { Bill }
+import ./cells { Row, name_column, number_column }
+import ./levy_table { LevyTable }
+import ./worksheet { Home }
+
+pub fn show(edit app: App) {
+  table = app.table
+  homes = table.sheet.homes
+  ui.panel("Sample homes", height: :weighted(2), () => {
+    if homes.is_empty() {
+      return cells.hint("No sample homes yet. Press a to add one.")
+    }
+
+    columns = [
+      name_column("Home"),
+      name_column("Area"),
+      number_column("Value"),
+      number_column("With no cap"),
+      number_column("Bill"),
+      number_column("Saves"),
+    ]
+    app.home = cells.table("homes", columns, homes.size, app.home, at => home_row(table, homes[at]))
+  })
+
+  home = homes.get(app.home) else return
+  bill = Bill.of(table, home)
+  ui.panel("Bill for {home.name.text}", height: :weighted(3), () => {
+    if bill.districts.is_empty() { return cells.hint("No district covers this home's area.") }
+    columns = [
+      name_column("District"),
+      number_column("Needed"),
+      number_column("Rate"),
+      number_column("Tax"),
+    ]
+    app.line = cells.table(
+      "bill",
+      columns,
+      bill.districts.size,
+      app.line,
+      line => bill_row(table, bill, line),
+    )
+    ui.label("Total ${dollars(bill.total)} ", style: Style { bold: true }, align: :right)
+  })
+}
+
+fn home_row(table: LevyTable, home: Home) -> Row {
+  bill = Bill.of(table, home)
+  Row {
+    cells: [
+      home.name.text,
+      table.sheet.areas[home.area].name.text,
+      dollars(home.value.units),
+      dollars(bill.total_without_cap),
+      dollars(bill.total),
+      dollars(bill.total_without_cap - bill.total),
+    ],
+    is_capped: bill.total < bill.total_without_cap,
+  }
+}
+
+fn bill_row(table: LevyTable, bill: Bill, line: Size) -> Row {
+  district = bill.districts[line]
+  Row {
+    cells: [
+      table.sheet.districts[district].name.text,
+      mills(table.needed_rates[district], table.sheet.unit),
+      mills(table.rates[district], table.sheet.unit),
+      dollars(bill.taxes[line]),
+    ],
+    is_capped: table.forced_by[district] is not none,
+  }
+}
