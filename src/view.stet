@@ -5,10 +5,16 @@ import ./amounts { mills }
 import ./app { App, Tab }
 import ./areas_view
 import ./districts_view
+import ./form_view
 import ./homes_view
 import ./worksheet { Worksheet }
 
 pub fn show(edit app: App) {
+  ui.intercept_keys(_ => {
+    app.notice.clear()
+    false
+  })
+
   ui.row(gap: 2, () => {
     tab_bar(edit app)
     ui.spacer()
@@ -21,8 +27,20 @@ pub fn show(edit app: App) {
     :homes => homes_view.show(edit app)
   }
 
-  if ui.is_pressed(:char('q'), help: "quit") { ui.quit() }
+  if not app.notice.is_empty() { ui.text(app.notice, style: Style { bold: true }) }
+  shortcuts(edit app)
   ui.key_help()
+  form_view.show(edit app)
+}
+
+fn shortcuts(edit app: App) {
+  if ui.is_pressed(:char('a'), help: "add") { app.open_row(none) }
+  if app.selected() is some(row) {
+    if ui.is_pressed(:char('e'), help: "edit") or ui.is_pressed(:enter) { app.open_row(row) }
+  }
+
+  if ui.is_pressed(:char('c'), help: "cap and unit") { app.open_form(:limits) }
+  if ui.is_pressed(:char('q'), help: "quit") { ui.quit() }
 }
 
 fn tab_bar(edit app: App) {

@@ -2,6 +2,8 @@
 import ./counties { county, small_county }
 
 const down = "\x1b[B"
+const escape = "\x1b"
+const clear = "\x15"
 
 // A clerk at a screen of 80 by 24.
 type Clerk { app: App, session: ui.Session }
@@ -71,5 +73,57 @@ test "a home shows its bill with and without the cap, and the lines that make it
 
 test "each tab of an empty worksheet says what to do" {
   var clerk = Clerk(Worksheet.new())
-  expect clerk.press(each("1", "2", "3")).any(line => line.contains("Press a to add"))
+  expect shows(clerk.press(each("1", "2", "3")), "Press a to add")
+}
+
+fn shows(screen: [Text], text: Str) -> Bool { screen.any(line => line.contains(text)) }
+
+test "a district, an area and a home can be added, and each is then selected" {
+  var clerk = Clerk(small_county(16))
+  expect clerk.press("aPort\r$1,500\r").has("4 Port 1,500.00 0.000 0.000 1,500.00 no value")
+  expect clerk.press("2aQuay 3\r70000\r").has("Quay 3 70,000.00 0.000 0.000 16.000")
+  expect clerk.press("3aLoft\r900\r").has("Loft Quay 3 900.00 0.00 0.00 0.00")
+  expect (clerk.app.district, clerk.app.area, clerk.app.home) == (3, 3, 2)
+}
+
+test "a change to a request, a value or the limits reaches the rates at once" {
+  var clerk = Clerk(small_county(16))
+  expect clerk.press("e\r{clear}2000\r").has("1 Fire 2,000.00 0.500 0.500 0.00")
+  expect clerk.press("2e\r{clear}2000000\r").has("Village 2,000,000.00 11.471 11.471 4.529")
+  expect clerk.press("c{clear}10\r{clear}.5\r").has("Village 2,000,000.00 11.0 10.0 0.0 AT CAP")
+  expect clerk.press("c{clear}\r\r")[0].ends_with("No cap, unit 0.5, per $1,000")
+}
+
+test "a home can be moved to another area" {
+  var clerk = Clerk(small_county(16))
+  expect clerk.press("3e{down}\r{down}\r").has("Cottage Hills 100,000.00 1,000.00 1,000.00 0.00")
+}
+
+test "a form with a mistake stays open at the field to correct" {
+  var clerk = Clerk(small_county(16))
+  expect shows(clerk.press("afire\r12,50\r"), "Enter dollars from 0")
+  expect shows(clerk.press("0\r"), "The name Fire is already in use.")
+  expect clerk.app.table.sheet == small_county(16)
+  expect shows(clerk.press(" 2\r\r"), "4 fire 2 12,500.00")
+}
+
+test "a form that's canceled, refused or accepted as it is changes nothing" {
+  var clerk = Clerk(small_county(16))
+  _ = clerk.press(each("1", "2", "3"))
+  _ = clerk.press(
+    each(
+      "e\r\r",
+      "c\r\r",
+      "eX{escape}",
+      "a\r5\r{escape}",
+      "cx\r\r{escape}",
+      "c\r{clear}0\r{escape}",
+    )
+  )
+  expect clerk.app.dialog is :closed and clerk.app.table.sheet == small_county(16)
+}
+
+test "a home needs an area" {
+  var clerk = Clerk(Worksheet.new())
+  expect shows(clerk.press("3a"), "Add an area first") and not shows(clerk.press("2"), "first")
 }
