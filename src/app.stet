@@ -1,10 +1,11 @@
 // The state of the interface, and what the clerk can do to it. Nothing here draws or uses files.
+import ./coverage { Checklist, Side }
 import ./forms { BadField, Form, Subject }
 import ./levy_table { LevyTable }
 import ./worksheet { Refusal, Worksheet }
 
 pub type Tab = districts | areas | homes
-pub type Dialog = closed | form(Form)
+pub type Dialog = closed | form(Form) | checklist(Checklist)
 
 pub data App {
   // It's frozen because the event loop copies the state at every key.
@@ -52,7 +53,7 @@ pub fn App.open_form(edit self, subject: Subject) {
 
 // Enters the open form and closes it. If something's wrong, it stays open, and this returns the
 // field to correct.
-pub fn App.submit(edit self) -> Size? {
+pub fn App.submit_form(edit self) -> Size? {
   :form(form) = @dialog else return none
   sheet = form.entered_in(@table.sheet) catch e {
     bad = match e {
@@ -70,4 +71,21 @@ pub fn App.submit(edit self) -> Size? {
   @dialog = :closed
   @change_to(sheet)
   none
+}
+
+pub fn App.open_checklist(edit self, side: Side) {
+  list = Checklist.new(@table.sheet, side)
+  if not list.checked.is_empty() {
+    @dialog = :checklist(list)
+  } else if side is :areas_of(_) {
+    @notice = "There are no areas yet. Press 2, and then a to add one."
+  } else {
+    @notice = "There are no districts yet. Press 1, and then a to add one."
+  }
+}
+
+pub fn App.submit_checklist(edit self) {
+  :checklist(list) = @dialog else return
+  @change_to(list.entered_in(@table.sheet))
+  @dialog = :closed
 }

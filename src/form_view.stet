@@ -28,7 +28,7 @@ pub fn show(edit app: App) {
     ui.text(form.problem, style: ui.theme().error)
     ui.label("Enter next or accept  Ctrl-U clear  Esc cancel", style: cells.muted_style)
     app.dialog = :form(form)
-    if is_done and app.submit() is some(bad_field) { ui.focus(field_names[bad_field]) }
+    if is_done and app.submit_form() is some(bad_field) { ui.focus(field_names[bad_field]) }
     if ui.is_pressed(:escape) { app.dialog = :closed }
   })
 }

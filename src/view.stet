@@ -4,6 +4,7 @@ import extra/tui { Style }
 import ./amounts { mills }
 import ./app { App, Tab }
 import ./areas_view
+import ./coverage_view
 import ./districts_view
 import ./form_view
 import ./homes_view
@@ -31,16 +32,27 @@ pub fn show(edit app: App) {
   shortcuts(edit app)
   ui.key_help()
   form_view.show(edit app)
+  coverage_view.show(edit app)
 }
 
 fn shortcuts(edit app: App) {
   if ui.is_pressed(:char('a'), help: "add") { app.open_row(none) }
-  if app.selected() is some(row) {
-    if ui.is_pressed(:char('e'), help: "edit") or ui.is_pressed(:enter) { app.open_row(row) }
-  }
-
+  if app.selected() is some(row) { row_shortcuts(edit app, row) }
   if ui.is_pressed(:char('c'), help: "cap and unit") { app.open_form(:limits) }
   if ui.is_pressed(:char('q'), help: "quit") { ui.quit() }
+}
+
+fn row_shortcuts(edit app: App, row: Size) {
+  if ui.is_pressed(:char('e'), help: "edit") or ui.is_pressed(:enter) { app.open_row(row) }
+  match app.tab {
+    :districts => {
+      if ui.is_pressed(:char(' '), help: "areas") { app.open_checklist(:areas_of(row)) }
+    }
+    :areas => if ui.is_pressed(:char(' '), help: "districts") {
+      app.open_checklist(:districts_over(row))
+    }
+    :homes => {}
+  }
 }
 
 fn tab_bar(edit app: App) {
