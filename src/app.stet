@@ -19,12 +19,41 @@ pub data App {
   dialog: Dialog = :closed,
   // A message that stays until the next key.
   notice: Text = "",
+  past: List<Version> = [],
+  undone: List<Version> = [],
 }
+
+// What undo or redo goes back to, and the tab on which to see the change.
+pub data Version { table: Frozen<LevyTable>, tab: Tab }
 
 pub fn App.new(take sheet: Worksheet) -> App { App { table: Frozen.of(LevyTable.of(sheet)) } }
 
 // Every change to the worksheet goes through here.
-fn App.change_to(edit self, take sheet: Worksheet) { @table = Frozen.of(LevyTable.of(sheet)) }
+fn App.change_to(edit self, take sheet: Worksheet) {
+  if sheet == @table.sheet { return }
+  @past.push(Version { table: @table, tab: @tab })
+  @undone.clear()
+  @table = Frozen.of(LevyTable.of(sheet))
+}
+
+pub fn App.undo(edit self) {
+  version = @past.pop() else return @notice.add("There's nothing to undo.")
+  replaced = @switch_to(version)
+  @undone.push(replaced)
+  @notice = "Undone. Press r to redo."
+}
+
+pub fn App.redo(edit self) {
+  version = @undone.pop() else return @notice.add("There's nothing to redo.")
+  replaced = @switch_to(version)
+  @past.push(replaced)
+}
+
+// Returns the version that it replaces.
+fn App.switch_to(edit self, version: Version) -> Version {
+  @tab = version.tab
+  Version { table: replace(edit @table, version.table), tab: version.tab }
+}
 
 // Returns none if this tab's table is empty.
 pub fn App.selected(self) -> Size? {
@@ -88,4 +117,35 @@ pub fn App.submit_checklist(edit self) {
   :checklist(list) = @dialog else return
   @change_to(list.entered_in(@table.sheet))
   @dialog = :closed
+}
+
+// Moves the selected district one place in the order of trimming, unless it's at that end already.
+pub fn App.move_district(edit self, step: Int) {
+  place = @district + step
+  if not 0 <= place < @table.sheet.districts.size { return }
+  var sheet = @table.sheet
+  sheet.swap_districts(@district, place)
+  @district = place
+  @change_to(sheet)
+}
+
+// Removes a row of this tab's table.
+pub fn App.remove(edit self, row: Size) {
+  var sheet = @table.sheet
+  match @tab {
+    :districts => sheet.remove_district(row)
+    :areas => sheet.remove_area(row) catch refusal { return @notice.add(refusal.message()) }
+    :homes => sheet.remove_home(row)
+  }
+
+  @notice = "Deleted {@name_at(row)}. Press u to undo."
+  @change_to(sheet)
+}
+
+fn App.name_at(self, row: Size) -> Text {
+  match @tab {
+    :districts => @table.sheet.districts[row].name.text
+    :areas => @table.sheet.areas[row].name.text
+    :homes => @table.sheet.homes[row].name.text
+  }
 }

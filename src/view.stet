@@ -38,15 +38,20 @@ pub fn show(edit app: App) {
 fn shortcuts(edit app: App) {
   if ui.is_pressed(:char('a'), help: "add") { app.open_row(none) }
   if app.selected() is some(row) { row_shortcuts(edit app, row) }
-  if ui.is_pressed(:char('c'), help: "cap and unit") { app.open_form(:limits) }
+  if ui.is_pressed(:char('c'), help: "cap & unit") { app.open_form(:limits) }
+  if ui.is_pressed(:char('u'), help: "undo") { app.undo() }
+  if ui.is_pressed(:char('r')) { app.redo() }
   if ui.is_pressed(:char('q'), help: "quit") { ui.quit() }
 }
 
 fn row_shortcuts(edit app: App, row: Size) {
   if ui.is_pressed(:char('e'), help: "edit") or ui.is_pressed(:enter) { app.open_row(row) }
+  if ui.is_pressed(:char('d'), help: "delete") or ui.is_pressed(:delete) { app.remove(row) }
   match app.tab {
     :districts => {
       if ui.is_pressed(:char(' '), help: "areas") { app.open_checklist(:areas_of(row)) }
+      if ui.is_pressed(:char('['), help: "trim sooner") { app.move_district(-1) }
+      if ui.is_pressed(:char(']'), help: "trim later") { app.move_district(1) }
     }
     :areas => if ui.is_pressed(:char(' '), help: "districts") {
       app.open_checklist(:districts_over(row))

@@ -154,3 +154,75 @@ test "coverage needs both a district and an area" {
   expect shows(districts_only.press(" "), "There are no areas yet.")
   expect shows(areas_only.press("2 "), "There are no districts yet.")
 }
+
+test "moving a district down the order passes its cut to the next" {
+  var clerk = Clerk(small_county(16))
+  expect clerk.press("[]")[3..5]
+    == ["1 Town 5,000.00 5.000 4.000 1,000.00 CAP", "2 Fire 8,000.00 2.000 2.000 0.00"]
+  expect clerk.press("]]]").has("3 Fire 8,000.00 2.000 2.000 0.00")
+  _ = clerk.press("[[")
+  expect clerk.app.table.sheet == small_county(16)
+}
+
+test "a row can be deleted, but not an area that has a home" {
+  var clerk = Clerk(small_county(16))
+  expect shows(clerk.press("2d"), "The sample home Cottage is in this area.")
+  expect shows(clerk.press("3d"), "Deleted Cottage.")
+  expect shows(clerk.press("2d"), "Deleted Village.")
+  expect clerk.press("1{down}d").has("1 Fire 8,000.00 2.666 2.666 2.00 rounding")
+  expect shows(clerk.press("ddd"), "No districts yet.")
+}
+
+test "undo goes to the tab where the change was made, and a new change ends redo" {
+  var clerk = Clerk(small_county(16))
+  expect shows(clerk.press("e\r\ru"), "There's nothing to undo.")
+  expect shows(clerk.press("3d1u"), "Bill for Cottage")
+  expect not shows(clerk.press("r"), "Cottage")
+  expect shows(clerk.press("u1dr"), "There's nothing to redo.")
+}
+
+// Some of these are whole entries, since single keys would seldom get through a form.
+const key_choices = [
+  "1",
+  "2",
+  "3",
+  "a",
+  "e",
+  "d",
+  "c",
+  "u",
+  "r",
+  "[",
+  "]",
+  " ",
+  "\r",
+  "\t",
+  "\x1b[A",
+  down,
+  escape,
+  clear,
+  "aNew\r5000\r",
+  " a\r",
+  "c\x159\r\r",
+  "\x1b[F",
+]
+
+test "whatever keys are pressed, undo leads back to the start and redo to the end" (
+  choices: List<u8>,
+) {
+  var clerk = Clerk(small_county(16))
+  for choice in choices.first_items(30) { _ = clerk.press(key_choices[choice % key_choices.size]) }
+  _ = clerk.press(escape)
+  ending = clerk.app.table
+  steps = clerk.app.past.size
+  _ = clerk.press("u".repeat(steps))
+  expect clerk.app.table.sheet == small_county(16)
+  _ = clerk.press("r".repeat(steps))
+  expect clerk.app.table.sheet == ending.sheet
+}
+
+test "a screen of any size can be drawn" (columns: u8, rows: u8, choice: u8) {
+  var clerk = Clerk(small_county(16))
+  clerk.session.resize((Int(columns), Int(rows) % 60))
+  _ = clerk.press(["1", "2", "3", "3e", " "][choice % 5])
+}
