@@ -19,6 +19,10 @@ pub data App {
   dialog: Dialog = :closed,
   // A message that stays until the next key.
   notice: Text = "",
+  // A warning that stays until the worksheet has been saved.
+  save_problem: Text = "",
+  // This goes up whenever the table is replaced.
+  revision: Int = 0,
   past: List<Version> = [],
   undone: List<Version> = [],
 }
@@ -33,6 +37,7 @@ fn App.change_to(edit self, take sheet: Worksheet) {
   if sheet == @table.sheet { return }
   @past.push(Version { table: @table, tab: @tab })
   @undone.clear()
+  @revision += 1
   @table = Frozen.of(LevyTable.of(sheet))
 }
 
@@ -52,6 +57,7 @@ pub fn App.redo(edit self) {
 // Returns the version that it replaces.
 fn App.switch_to(edit self, version: Version) -> Version {
   @tab = version.tab
+  @revision += 1
   Version { table: replace(edit @table, version.table), tab: version.tab }
 }
 

@@ -1,6 +1,6 @@
 // levy FILE
 //
-// Opens a county's worksheet on the terminal.
+// Opens a county's worksheet on the terminal, and saves each change to it.
 import cli
 import io
 import screen_io { ScreenIo }
@@ -8,12 +8,13 @@ import system
 import terminal
 import extra/term_ui as ui
 import ./app { App }
+import ./saving { Saver }
 import ./view
 import ./worksheet_json
 
 // Turns the budgets of overlapping districts into property tax rates under a combined cap.
 data Options {
-  file: cli.File,  // the worksheet
+  file: cli.File,  // the worksheet, which is created if it's missing
 }
 
 Options is cli.Cli { file as "FILE" }
@@ -21,10 +22,29 @@ Options is cli.Cli { file as "FILE" }
 // How long the program has to finish after a signal such as SIGTERM.
 const time_to_stop = 5s
 
-fn run_on_screen(edit app: App) -> ui.Ending {
+type State { app: App, saver: Saver }
+
+type Failure { message: LogLine }
+
+fn open_worksheet(file: cli.File) -> State {
+  (sheet, saver) = saving.load(file.path()) catch e {
+    message: LogLine = match e {
+      io.Error(problem) => "can't read {problem}"
+      worksheet_json.Invalid(invalid) =>
+        "{file} isn't a valid worksheet: {system.unquoted_line(invalid.reason)}"
+    }
+
+    fail Failure { message }
+  }
+
+  State { app: App.new(sheet), saver }
+}
+
+fn run_on_screen(edit state: State, options: Options) -> ui.Ending {
   (ending, received) = terminal.full_screen(time_to_stop, screen => with ScreenIo = screen.io() {
-    ui.run(edit app, (edit draft, edit provider) => with ui.View = edit provider {
-      view.show(edit draft)
+    ui.run(edit state, (edit draft, edit provider) => with ui.View = edit provider {
+      view.show(edit draft.app)
+      draft.saver.autosave(options.file.path(), edit draft.app)
     })
   })
 
@@ -33,23 +53,32 @@ fn run_on_screen(edit app: App) -> ui.Ending {
   ending
 }
 
+fn save_or_print(edit state: State, file: cli.File) {
+  state.saver.save(file.path(), state.app) catch e {
+    Console.print(worksheet_json.encode(state.app.table.sheet))
+    reason: LogLine = match e {
+      saving.ChangedElsewhere(_) => "{file} was changed elsewhere"
+      io.Error(problem) => "{problem}"
+    }
+
+    fail Failure { message: "the worksheet wasn't saved, so it's printed above: {reason}" }
+  }
+}
+
+fn run(options: Options) -> ui.Ending {
+  var state = open_worksheet(options.file)
+  ending = run_on_screen(edit state, options) catch e {
+    save_or_print(edit state, options.file)
+    fail Failure { message: "can't use the terminal: {e}" }
+  }
+
+  save_or_print(edit state, options.file)
+  ending
+}
+
 fn main() -> u8 {
   options = cli.read<Options>("levy") catch e { return cli.report(e) }
-  sheet = worksheet_json.decode(io.read(options.file.path())) catch e {
-    return match e {
-      io.Error(problem) => io.report(1, "levy: can't read {problem}")
-      worksheet_json.Invalid(invalid) => io.report(
-        1,
-        "levy: {options.file} isn't a valid worksheet: {system.unquoted_line(invalid.reason)}",
-      )
-    }
-  }
-
-  var app = App.new(sheet)
-  ending = run_on_screen(edit app) catch e {
-    return io.report(1, "levy: can't use the terminal: {e}")
-  }
-
+  ending = run(options) catch failure { return io.report(1, "levy: {failure.message}") }
   match ending {
     :quit => 0
     :interrupted => 130  // as a shell reports Ctrl-C

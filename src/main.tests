@@ -1,7 +1,9 @@
 // These tests run the real main on a simulated machine.
+import unix
 import extra/tui
 import server/scenarios {
-  HostProcess, becomes_true, read_file, run_command, start_command, write_file,
+  HostProcess, becomes_true, read_file, run_command, set_disk_fault, wait, start_command,
+  write_file,
 }
 import ./counties { small_county }
 
@@ -53,5 +55,108 @@ test "a file that isn't a worksheet is left alone" with scenarios {
     outcome = run_command("list.txt")
     expect outcome.exit_code == 1 and outcome.stderr.contains("isn't a valid worksheet")
     expect read_file("list.txt") == "milk"
+  })
+}
+
+// Returns the names of the districts that a file has.
+fn districts_in(path: Str) -> List<Text> {
+  sheet = worksheet_json.decode(read_file(path) else return []) catch _ {
+    panic("the file is damaged")
+  }
+
+  sheet.districts.map(district => district.name.text)
+}
+
+test "a new file is created by the first change, and opens as it was left" with scenarios {
+  with_county(() => {
+    first = open("new.json")
+    wait(1s)
+    expect read_file("new.json") is none
+    first.type_text("aPort\r75\rq")
+    expect first.wait_for_exit(5s) == 0
+    expect screen(open("new.json")).contains("Port")
+  })
+}
+
+test "a change, or its undoing, is saved without being asked" with scenarios {
+  with_county(() => {
+    levy = open("county.json")
+    press(levy, "d", "Deleted Fire")
+    expect becomes_true(2s, () => districts_in("county.json") == ["Town", "School"])
+    press(levy, "u", "Undone")
+    expect becomes_true(2s, () => districts_in("county.json") == ["Fire", "Town", "School"])
+  })
+}
+
+test "the last change is saved at Ctrl-C or a signal" with scenarios {
+  signal = each(none, some(unix.SignalKind.term), some(unix.SignalKind.hup))
+  with_county(() => {
+    levy = open("county.json")
+    press(levy, "d", "Deleted Fire")
+    if signal is some(kind) { levy.signal(kind) } else { levy.type_text("\x03") }
+    expect levy.wait_for_exit(10s) is some(exit_code) and exit_code != 0
+    expect districts_in("county.json") == ["Town", "School"]
+  })
+}
+
+test "a power cut at any moment leaves the old worksheet or the new" (delay_ms: u16)
+    with scenarios {
+  with_county(() => {
+    levy = open("county.json")
+    simulate(() => {
+      levy.type_text("d")
+      wait(1ms * (Int(delay_ms) % 400))
+    })
+
+    scenarios.power_loss()
+    names = districts_in("county.json")
+    expect names == ["Fire", "Town", "School"] or names == ["Town", "School"]
+  })
+}
+
+test "a full disk is shown until the save goes through" with scenarios {
+  with_county(() => {
+    levy = open("county.json")
+    set_disk_fault(:full)
+    press(levy, "d", "NOT SAVED")
+    expect districts_in("county.json") == ["Fire", "Town", "School"]
+    set_disk_fault(:ok)
+    expect becomes_true(5s, () => not screen(levy).contains("NOT SAVED"))
+    expect districts_in("county.json") == ["Town", "School"]
+  })
+}
+
+test "of two runs that change a file at once, one saves and the other says that it hasn't"
+    with scenarios {
+  with_county(() => {
+    runs = [open("county.json"), open("county.json")]
+    runs[0].type_text("aPort\r1\r")
+    runs[1].type_text("aPark\r1\r")
+    expect becomes_true(5s, () => runs.any(levy => screen(levy).contains("changed elsewhere")))
+    saved = districts_in("county.json")
+    (winner, loser, unsaved) = if saved.has("Port") {
+      (runs[0], runs[1], "Park")
+    } else {
+      (runs[1], runs[0], "Port")
+    }
+
+    winner.type_text("q")
+    loser.type_text("q")
+    expect winner.wait_for_exit(5s) == 0 and loser.wait_for_exit(5s) == 1
+    expect loser.terminal_output().contains(`"name": "` + unsaved)
+    expect saved.size == 4 and districts_in("county.json") == saved
+  })
+}
+
+test "a file that was changed elsewhere is written over only at w" with scenarios {
+  with_county(() => {
+    levy = open("county.json")
+    write_file("county.json", "someone's notes")
+    press(levy, "wd", "Press w to write over it")
+    wait(10s)
+    expect read_file("county.json") == "someone's notes"
+    levy.type_text("w")
+    expect becomes_true(5s, () => not screen(levy).contains("NOT SAVED"))
+    expect districts_in("county.json") == ["Town", "School"]
   })
 }

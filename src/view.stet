@@ -28,6 +28,10 @@ pub fn show(edit app: App) {
     :homes => homes_view.show(edit app)
   }
 
+  if not app.save_problem.is_empty() {
+    ui.text(app.save_problem, style: Style { color: :red, bold: true })
+  }
+
   if not app.notice.is_empty() { ui.text(app.notice, style: Style { bold: true }) }
   shortcuts(edit app)
   ui.key_help()

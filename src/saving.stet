@@ -1,0 +1,67 @@
+// Keeps the worksheet's file up to date, without writing over what someone else has put there.
+import io
+import sha256
+import extra/term_ui as ui
+import ./app { App }
+import ./worksheet { Worksheet }
+import ./worksheet_json
+
+const save_delay = 250ms
+const retry_delay = 2s
+const wait_for_other_save = 2s
+
+pub type Saver {
+  // The hashes of what the file may hold, if nobody else has changed it. A save that failed may
+  // still have been written, so there can be several.
+  own_versions: List<[u8; 32]> = [],
+  saved_revision: Int = 0,
+  has_conflict: Bool = false,
+}
+
+pub data ChangedElsewhere {}
+
+// A missing file is an empty worksheet, and is created by the first change.
+pub fn load(path: Path) -> (Worksheet, Saver) {
+  contents = io.read(path) catch io.Error { reason: :missing, .. } {
+    return (Worksheet.new(), Saver {})
+  }
+
+  (worksheet_json.decode(contents), Saver { own_versions: [sha256.sha256(contents)] })
+}
+
+// Saves the worksheet if it has changed since it was last saved.
+pub fn Saver.save(edit self, path: Path, app: App, overwrites: Bool = false) {
+  if app.revision == @saved_revision { return }
+  contents = worksheet_json.encode(app.table.sheet)
+  version = sha256.sha256(contents)
+  @own_versions.push_unique(version)
+  io.update(path, wait: wait_for_other_save, found => {
+    is_foreign = found is some(bytes) and not @own_versions.has(sha256.sha256(bytes))
+    if is_foreign and not overwrites { fail ChangedElsewhere {} }
+    copy contents.bytes
+  })
+
+  self = Saver { own_versions: [version], saved_revision: app.revision }
+}
+
+// Call this from the view. After a failure, the clerk is told and the save is tried again.
+pub fn Saver.autosave(edit self, path: Path, edit app: App) {
+  if app.revision == @saved_revision { return }
+  is_due = if app.save_problem.is_empty() {
+    ui.every("save", save_delay)
+  } else {
+    ui.every("retry", retry_delay)
+  }
+
+  overwrites = @has_conflict and ui.is_pressed(:char('w'))
+  if not (is_due or overwrites) { return }
+
+  app.save_problem.clear()
+  @save(path, app, overwrites) catch e {
+    @has_conflict = e is ChangedElsewhere(_)
+    app.save_problem = match e {
+      ChangedElsewhere(_) => "NOT SAVED: the file was changed elsewhere. Press w to write over it, or q to keep it and print this version."
+      io.Error(problem) => "NOT SAVED, still trying: {problem}"
+    }
+  }
+}
