@@ -5,7 +5,7 @@ import ./levy_table { LevyTable }
 import ./worksheet { Refusal, Worksheet }
 
 pub type Tab = districts | areas | homes
-pub type Dialog = closed | form(Form) | checklist(Checklist)
+pub type Dialog = closed | form(Form) | checklist(Checklist) | replace_export
 
 pub data App {
   // It's frozen because the event loop copies the state at every key.

@@ -1,4 +1,4 @@
-// levy FILE
+// levy FILE [--export CSV]
 //
 // Opens a county's worksheet on the terminal, and saves each change to it.
 import cli
@@ -8,16 +8,22 @@ import system
 import terminal
 import extra/term_ui as ui
 import ./app { App }
+import ./exporting
 import ./saving { Saver }
 import ./view
 import ./worksheet_json
 
 // Turns the budgets of overlapping districts into property tax rates under a combined cap.
 data Options {
-  file: cli.File,  // the worksheet, which is created if it's missing
+  file: cli.File,        // the worksheet, which is created if it's missing
+  export_to: cli.File?,  // where x writes the rates, in place of levy-rates.csv
 }
 
-Options is cli.Cli { file as "FILE" }
+Options is cli.Cli { file as "FILE", export_to as "--export CSV" }
+
+fn Options.export_path(self) -> Path {
+  if @export_to is some(file) { file.path() } else { "levy-rates.csv" }
+}
 
 // How long the program has to finish after a signal such as SIGTERM.
 const time_to_stop = 5s
@@ -44,6 +50,7 @@ fn run_on_screen(edit state: State, options: Options) -> ui.Ending {
   (ending, received) = terminal.full_screen(time_to_stop, screen => with ScreenIo = screen.io() {
     ui.run(edit state, (edit draft, edit provider) => with ui.View = edit provider {
       view.show(edit draft.app)
+      exporting.handle_keys(edit draft.app, options.export_path(), options.file.path())
       draft.saver.autosave(options.file.path(), edit draft.app)
     })
   })

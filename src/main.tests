@@ -2,7 +2,7 @@
 import unix
 import extra/tui
 import server/scenarios {
-  HostProcess, becomes_true, read_file, run_command, set_disk_fault, wait, start_command,
+  HostProcess, becomes_true, holds, read_file, run_command, set_disk_fault, wait, start_command,
   write_file,
 }
 import ./counties { small_county }
@@ -158,5 +158,27 @@ test "a file that was changed elsewhere is written over only at w" with scenario
     levy.type_text("w")
     expect becomes_true(5s, () => not screen(levy).contains("NOT SAVED"))
     expect districts_in("county.json") == ["Town", "School"]
+  })
+}
+
+test "x exports the rates, and asks before it replaces a file" with scenarios {
+  with_county(() => {
+    levy = open("county.json")
+    press(levy, "x", "Exported the rates and shortfalls to levy-rates.csv.")
+    first = read_file("levy-rates.csv")
+    expect holds(first, "1,Fire,4000000.00,8000.00,2.000,1.000,4000.00,4000.00,")
+    press(levy, "]x", "Replace the file?")
+    press(levy, "n2", "AT CAP")
+    expect read_file("levy-rates.csv") == first
+    press(levy, "xy", "Exported")
+    expect holds(read_file("levy-rates.csv"), "2,Fire,4000000.00,8000.00,2.000,2.000,8000.00,0.00,")
+  })
+}
+
+test "an export that fails says so, and none replaces the worksheet" with scenarios {
+  with_county(() => {
+    press(open("county.json --export nowhere/rates.csv"), "x", "Not exported")
+    press(open("county.json --export ./county.json"), "x", "is the worksheet itself")
+    expect districts_in("county.json") == ["Fire", "Town", "School"]
   })
 }
