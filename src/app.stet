@@ -4,6 +4,9 @@ import ./forms { BadField, Form, Subject }
 import ./levy_table { LevyTable }
 import ./worksheet { Refusal, Worksheet }
 
+// Each version is a whole table, which takes 4 MB for a county of 5,000 areas.
+const max_undo_steps = 100
+
 pub type Tab = districts | areas | homes
 pub type Dialog = closed | form(Form) | checklist(Checklist) | replace_export
 
@@ -36,6 +39,7 @@ pub fn App.new(take sheet: Worksheet) -> App { App { table: Frozen.of(LevyTable.
 fn App.change_to(edit self, take sheet: Worksheet) {
   if sheet == @table.sheet { return }
   @past.push(Version { table: @table, tab: @tab })
+  if @past.size > max_undo_steps { @past.remove(0) }
   @undone.clear()
   @revision += 1
   @table = Frozen.of(LevyTable.of(sheet))

@@ -181,6 +181,14 @@ test "undo goes to the tab where the change was made, and a new change ends redo
   expect shows(clerk.press("u1dr"), "There's nothing to redo.")
 }
 
+test "undo reaches back a hundred changes" {
+  var clerk = Clerk(small_county(16))
+  _ = clerk.press("3d1{"][".repeat(50)}")
+  expect shows(clerk.press("u".repeat(100)), "Undone.")
+  expect shows(clerk.press("u"), "There's nothing to undo.")
+  expect clerk.app.table.sheet.homes.size == 1
+}
+
 // Some of these are whole entries, since single keys would seldom get through a form.
 const key_choices = [
   "1",
