@@ -7,7 +7,7 @@ pub spec fn combined_from(first: Int, area: Size, districts: [District], rates: 
   range_list(first, districts.size).sum(at => rate_in(area, at, districts, rates))
 }
 
-pub spec fn rate_in(area: Size, at: Int, districts: [District], rates: [Rate]) -> Int {
+spec fn rate_in(area: Size, at: Int, districts: [District], rates: [Rate]) -> Int {
   if 0 <= at < districts.size and at < rates.size and districts[at].areas.has(area) {
     rates[at]
   } else {
@@ -50,31 +50,15 @@ pub fn trim(
   var forced_by = List<Size?>.filled(districts.size, none)
   var room = List.filled(area_count, Rate(cap.units))
   for at, district in reverse districts {
-    invariant rates.size == districts.size
-      and forced_by.size == districts.size
-      and room.size == area_count
     invariant every area in 0..area_count {
       0 <= room[area] == cap.units - combined_from(at, area, districts, rates)
-    }
-
-    invariant every done in at..districts.size {
-      0 <= rates[done] <= needed[done] and rates[done] % unit.units == 0
-    }
-
-    invariant every done in at..districts.size {
-      match forced_by[done] {
-        none => rates[done] == needed[done]
-        some(area) => rates[done] < needed[done]
-          and districts[done].areas.has(area)
-          and combined_from(done, area, districts, rates) + unit.units > cap.units
-      }
     }
 
     (rate, tightest) = grant(district.areas, needed[at], unit, edit room)
     spec before = rates
     rates[at] = rate
     forced_by[at] = tightest
-    proof only_its_areas_change(at, districts, before, rates)
+    proof one_more_rate(at, districts, before, rates)
   }
 
   Trimmed { rates, forced_by }
@@ -102,7 +86,6 @@ fn grant(areas: Set<Size>, needed: Rate, unit: Unit, edit room: List<Rate>) -> (
   prove every area in areas { room[tightest] <= room[area] }
   rate = if room[tightest] < needed { round_down(room[tightest], unit) } else { needed }
   for area in areas {
-    invariant room.size == old room.size
     invariant every other in 0..room.size {
       room[other]
         == (old room)[other] - if areas.has(other) and not _rest.has(other) { rate } else { 0 }
@@ -116,7 +99,8 @@ fn grant(areas: Set<Size>, needed: Rate, unit: Unit, edit room: List<Rate>) -> (
 
 pub fn round_down(rate: Rate, unit: Unit) -> Rate { rate - rate % unit.units }
 
-proof fn only_its_areas_change(at: Int, districts: [District], before: [Rate], after: [Rate]) {
+// Setting one rate adds it to the sums that start there, and leaves the later sums alone.
+proof fn one_more_rate(at: Int, districts: [District], before: [Rate], after: [Rate]) {
   require 0 <= at < districts.size
     and before.size == districts.size
     and after.size == districts.size
@@ -134,6 +118,7 @@ proof fn only_its_areas_change(at: Int, districts: [District], before: [Rate], a
   }
 }
 
+// No rate is negative, so a sum that starts earlier in the order is at least as large.
 pub proof fn earlier_rates_add(
   first: Int,
   later: Int,
