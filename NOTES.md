@@ -20,3 +20,26 @@
 5. A bill's lines add up to its total, to the cent, and no line is a cent or more from its exact share.
 6. What a district raises and its shortfall add up to its request.
 7. Nothing that I've entered is lost or overwritten without my being told.
+
+## Other rules
+- A new worksheet has no cap, and a unit of 0.001. A blank cap means none.
+- A cap is from 0 to 1000 and a unit from 0.000001 to 1000, with at most six places. A cap needn't be
+  a whole number of units.
+- A request or a value is from $0 to $999,999,999,999.99. A number with too many places, or with a
+  comma that isn't between thousands, is refused and never rounded.
+- A new district goes last in the order, so it's the last to be trimmed, and it covers no area.
+- A district with nothing to tax has a rate of zero, and is short by its whole request.
+- What a district raises is rounded down to the cent.
+- A bill's odd cents go to the lines with the largest fractions, and in a tie to the earlier district.
+- The area that's named for a cut is the district's one with the least room, or in a tie the first.
+- An area is "at cap" if it has no room for one more unit.
+- An area with no taxable value is still held to the cap.
+- A sample home adds nothing to its area's taxable value.
+- Two districts, or two areas, can't have the same name, ignoring case. Two homes can.
+- An area can't be deleted while a sample home is in it.
+- A file that isn't a valid worksheet is refused and left alone.
+- A save that fails is shown and tried again. If the file was changed elsewhere, it's written over
+  only when the clerk presses `w`. If she quits with changes unsaved, the worksheet is printed, and
+  the exit code is 1.
+- An export asks before it replaces a file, and never replaces the worksheet.
+- A name or a number that doesn't fit the screen ends in an ellipsis. The export has every digit.
