@@ -59,6 +59,12 @@ test "an early district keeps its rate when a later cut makes room for it" {
   expect table.rates == [3 * mill, 4 * mill, 6 * mill] and table.forced_by == [none, 1, none]
 }
 
+test "of two areas that are equally full, the first is named, even if it has no value" {
+  sheet = county(1, [("Marsh", 0), ("Town", 1_000_000)], [("Fire", 2_000, [1, 0])])
+  table = LevyTable.of(sheet)
+  expect table.rates == [1 * mill] and table.forced_by == [0]
+}
+
 // Does what a clerk might by hand. It trims from the front of the order, a unit at a time, and then
 // from the back hands back each unit that turns out to fit.
 fn trimmed_by_hand(sheet: Worksheet, needed: [Rate], cap: Rate) -> List<Rate> {
