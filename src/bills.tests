@@ -45,8 +45,10 @@ test "the largest requests on the smallest area don't overflow" {
 }
 
 test "the cap never raises a bill, and without it the bill is the other total" (sketch: Sketch) {
-  capped = LevyTable.of(sketch.worksheet())
-  uncapped = LevyTable.of(Sketch { ..sketch, cap_tenths: none }.worksheet())
+  var sheet = sketch.worksheet()
+  capped = LevyTable.of(sheet)
+  sheet.cap = none
+  uncapped = LevyTable.of(sheet)
   for home in capped.sheet.homes {
     bill = Bill.of(capped, home)
     expect bill.total <= bill.total_without_cap

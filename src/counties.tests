@@ -1,5 +1,6 @@
 // Worksheets for the other tests.
-import ./amounts { Cap, Dollars, Mills, Unit, Usd }
+import random { Rng }
+import ./amounts { Cap, Dollars, Mills, Unit, Usd, rate_scale }
 import ./names { Name }
 import ./worksheet { Area, Home, Worksheet }
 
@@ -30,9 +31,19 @@ pub fn small_county(cap: Cap?) -> Worksheet {
   sheet
 }
 
-// A generated county. It has few areas and requests of like size, so that districts overlap and the
-// cap usually cuts some of them and not all.
-pub data Sketch {
+// A generated county. A small one often has ties, and shrinks to an example that's easy to read.
+pub type Sketch = small(SmallSketch) | any_size(seed: u64)
+
+pub fn Sketch.worksheet(self) -> Worksheet {
+  match self {
+    :small(small) => small.worksheet()
+    :any_size(seed) => county_of_any_size(seed)
+  }
+}
+
+// It has few areas and requests of like size, so that districts overlap and the cap usually cuts
+// some of them and not all.
+pub data SmallSketch {
   cap_tenths: u8?,
   unit: SketchUnit,
   values: [u16; 5],
@@ -48,7 +59,7 @@ pub table SketchUnit | unit: Unit {
   whole              | 1
 }
 
-pub fn Sketch.worksheet(self) -> Worksheet {
+fn SmallSketch.worksheet(self) -> Worksheet {
   var sheet = Worksheet.new()
   sheet.cap = @cap_tenths.map(tenths => Mills.units(Int(tenths) * 100_000))
   sheet.unit = @unit.unit
@@ -71,4 +82,54 @@ pub fn Sketch.worksheet(self) -> Worksheet {
   }
 
   sheet
+}
+
+const most_cents = 99_999_999_999_999
+const most_millionths = 1_000_000_000
+
+// Its amounts, cap and unit can be any that the clerk can enter. If each were drawn by itself, the
+// cap would cut everyone or no one, so most of the requests are sized to it.
+fn county_of_any_size(seed: u64) -> Worksheet {
+  var rng = random.new(seed), sheet = Worksheet.new()
+  cap = figure(edit rng, most_millionths)
+  if rng.chance(0.9) { sheet.cap = Mills.units(cap) }
+  coarsest = if rng.chance(0.9) { cap / 20 } else { most_millionths }
+  sheet.unit = Mills.units(max(figure(edit rng, coarsest), 1))
+
+  for at in 0..rng.between(1, 6) {
+    sheet.put_area(none, Area { name: named("Area {at}"), value: any_usd(edit rng) })
+  }
+
+  for at in 0..rng.between(0, 6) {
+    area = rng.below(sheet.areas.size)
+    sheet.put_home(none, Home { name: named("Home {at}"), value: any_usd(edit rng), area })
+  }
+
+  for at in 0..rng.between(0, 8) {
+    var covered = List<Size>()
+    for area in 0..sheet.areas.size {
+      if rng.chance(0.6) { covered.push(area) }
+    }
+
+    base = covered.sum(area => i128(sheet.areas[area].value.units))
+    sized = Dollars.units(Int(min(base * rng.between(0, cap) / rate_scale, most_cents)))
+    request: Usd = if rng.chance(0.85) { sized } else { any_usd(edit rng) }
+    sheet.put_district(none, named("District {at}"), request)
+    rng.shuffle(edit covered)  // The order in which they were checked off mustn't matter.
+    for area in covered { sheet.set_coverage(at, area, true) }
+  }
+
+  sheet
+}
+
+fn any_usd(edit rng: Rng) -> Usd { Dollars.units(figure(edit rng, most_cents)) }
+
+// Returns a number from 0 to `most`. Each count of digits is as likely as another, and both ends of
+// the range are common.
+fn figure(edit rng: Rng, most: Int) -> Int {
+  match rng.below(16) {
+    0 => 0
+    1 => most
+    else => rng.between(0, most / 10.pow(rng.below("{most}".size)))
+  }
 }

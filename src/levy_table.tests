@@ -65,17 +65,24 @@ test "of two areas that are equally full, the first is named, even if it has no 
   expect table.rates == [1 * mill] and table.forced_by == [0]
 }
 
-// Does what a clerk might by hand. It trims from the front of the order, a unit at a time, and then
-// from the back hands back each unit that turns out to fit.
+// Does what a clerk might by hand. It trims from the front of the order, and then from the back
+// hands back what turns out to fit. It takes large steps first, and ends with single units.
 fn trimmed_by_hand(sheet: Worksheet, needed: [Rate], cap: Rate) -> List<Rate> {
   unit = sheet.unit.units
+  steps = List.filled_by(10, digits => unit * 10.pow(9 - digits))
   var rates = needed.map(rate => min(rate, cap / unit * unit))
   for at in 0..rates.size {
-    while rates[at] > 0 and is_over(sheet, rates, at, cap) { rates[at] -= unit }
+    for step in steps {
+      while rates[at] >= step and is_over(sheet, rates, at, cap + step - unit) { rates[at] -= step }
+    }
   }
 
   for at in reverse 0..rates.size {
-    while rates[at] < needed[at] and not is_over(sheet, rates, at, cap - unit) { rates[at] += unit }
+    for step in steps {
+      while rates[at] + step <= needed[at] and not is_over(sheet, rates, at, cap - step) {
+        rates[at] += step
+      }
+    }
   }
 
   rates
@@ -88,9 +95,20 @@ fn is_over(sheet: Worksheet, rates: [Rate], district: Size, limit: Rate) -> Bool
 }
 
 test "the rates match trimming by hand" (sketch: Sketch) {
-  var sheet = sketch.worksheet()
-  sheet.unit = max(sheet.unit, 0.1)  // A unit at a time is too slow with a finer one.
+  sheet = sketch.worksheet()
   table = LevyTable.of(sheet)
   cap = sheet.cap else return
   expect table.rates == trimmed_by_hand(sheet, table.needed_rates, cap.units)
+}
+
+test "the generated counties reach the ends of each range, and the cap often takes part of a rate" {
+  tables = List.filled_by(200, seed => LevyTable.of(Sketch.any_size(u64(seed)).worksheet()))
+  partly_cut =
+    tables.filter(table => any at, rate in table.rates { 0 < rate < table.needed_rates[at] })
+  expect partly_cut.size >= 50
+  expect partly_cut.any(table => table.sheet.unit == 0.000001)
+  expect partly_cut.any(table => table.sheet.cap == 1000)
+  expect partly_cut.any(table => table.sheet.cap is some(cap) and cap.units % 10 != 0)
+  expect partly_cut.any(table => table.bases.any(base => base > 999_999_999_999_99))
+  expect tables.any(table => table.needed_rates.any(rate => rate > Int.max_value()))
 }
