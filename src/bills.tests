@@ -55,3 +55,20 @@ test "the cap never raises a bill, and without it the bill is the other total" (
     expect bill.total_without_cap == Bill.of(uncapped, home).total
   }
 }
+
+test "deleting an area leaves the rates and bills that uncovering it would" (
+  sketch: Sketch,
+  choice: u8,
+) {
+  var sheet = sketch.worksheet()
+  area = Int(choice) % sheet.areas.size
+  while sheet.homes.find_where(home => home.area == area) is some(at) { sheet.remove_home(at) }
+  var uncovered = copy sheet
+  for district in 0..sheet.districts.size { uncovered.set_coverage(district, area, false) }
+  sheet.remove_area(area)
+
+  (table, expected) = (LevyTable.of(sheet), LevyTable.of(uncovered))
+  expect table.bases == expected.bases and table.rates == expected.rates
+  expect table.sheet.homes.map(home => Bill.of(table, home))
+    == expected.sheet.homes.map(home => Bill.of(expected, home))
+}

@@ -112,6 +112,34 @@ pub fn Worksheet.remove_home(edit self, at: Size) {
 pub fn Worksheet.remove_area(edit self, at: Size) {
   require at < @areas.size
 
+  claim fails == (old @homes).any(home => home.area == at)
+  claim if fails { identical(self, old self) }
+  claim @cap == old @cap and @unit == old @unit
+  claim if succeeds { @areas == (old @areas).without(at) }
+
+  // Each district covers just what it did, of the areas that are left.
+  claim @districts.size == old @districts.size
+  claim if succeeds {
+    every row, was in old @districts {
+      @districts[row].name == was.name
+        and @districts[row].request == was.request
+        and every area in 0..@areas.size {
+          @districts[row].areas.has(area) == was.areas.has(position_before_removal(area, at))
+        }
+    }
+  }
+
+  // No home moves.
+  claim @homes.size == old @homes.size
+  claim if succeeds {
+    every row, was in old @homes {
+      @homes[row].name == was.name
+        and @homes[row].value == was.value
+        and position_before_removal(@homes[row].area, at) == was.area
+        and @areas[@homes[row].area] == (old @areas)[was.area]
+    }
+  }
+
   if @homes.first_where(home => home.area == at) is some(home) {
     fail Refusal.has_home(home.name.text)
   }
@@ -126,8 +154,9 @@ pub fn Worksheet.remove_area(edit self, at: Size) {
 }
 
 fn areas_after_removal(areas: Set<Size>, removed: Size) -> Set<Size> {
-  claim every area in result {
-    areas.has(if area < removed { area } else { area + 1 })
+  claim every area in result { areas.has(position_before_removal(area, removed)) }
+  claim every area in areas {
+    area == removed or result.has(position_after_removal(area, removed))
   }
 
   var kept = Set<Size>()
@@ -140,4 +169,8 @@ fn areas_after_removal(areas: Set<Size>, removed: Size) -> Set<Size> {
 
 fn position_after_removal(area: Size, removed: Size) -> Size {
   if area > removed { area - 1 } else { area }
+}
+
+spec fn position_before_removal(area: Int, removed: Int) -> Int {
+  if area < removed { area } else { area + 1 }
 }
