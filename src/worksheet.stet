@@ -22,6 +22,14 @@ pub type Worksheet {
   }
   claim every home in @homes { home.area < @areas.size }
 
+  // No two districts share a name, and nor do two areas. The saved file refers to areas by name.
+  claim every at, district in @districts {
+    every earlier in 0..at { @districts[earlier].name.key != district.name.key }
+  }
+  claim every at, area in @areas {
+    every earlier in 0..at { @areas[earlier].name.key != area.name.key }
+  }
+
 pub type Refusal = name_taken(Text) | has_home(Text)
 
 pub fn Refusal.message(self) -> Text {
@@ -49,6 +57,20 @@ pub fn Worksheet.districts_over(self, area: Size) -> List<Size> {
 pub fn Worksheet.put_district(edit self, at: Size?, name: Name, request: Usd) {
   require if at is some(row) { row < @districts.size }
 
+  claim fails == any row, other in old @districts { at != row and other.name.key == name.key }
+  claim if fails { identical(self, old self) }
+  claim identical(self, Worksheet { ..old self, districts: @districts })
+  claim if succeeds {
+    match at {
+      some(row) => identical(@districts, (old @districts).with_item_at(row, District {
+        ..(old @districts)[row],
+        name,
+        request,
+      }))
+      none => identical(@districts, old @districts + [District { name, request }])
+    }
+  }
+
   if @districts.find_where(other => other.name.key == name.key) is some(holder) and at != holder {
     fail Refusal.name_taken(@districts[holder].name.text)
   }
@@ -61,6 +83,11 @@ pub fn Worksheet.put_district(edit self, at: Size?, name: Name, request: Usd) {
 // Changes the area at a position, or with no position adds one.
 pub fn Worksheet.put_area(edit self, at: Size?, area: Area) {
   require if at is some(row) { row < @areas.size }
+
+  claim fails == any row, other in old @areas { at != row and other.name.key == area.name.key }
+  claim if fails { identical(self, old self) }
+  claim identical(self, Worksheet { ..old self, areas: @areas })
+  claim if succeeds { @areas == with_row(old @areas, at, area) }
 
   if @areas.find_where(other => other.name.key == area.name.key) is some(holder) and at != holder {
     fail Refusal.name_taken(@areas[holder].name.text)
@@ -78,21 +105,60 @@ pub fn Worksheet.put_home(edit self, at: Size?, home: Home) {
   require home.area < @areas.size
   require if at is some(row) { row < @homes.size }
 
+  claim identical(self, Worksheet { ..old self, homes: @homes })
+  claim @homes == with_row(old @homes, at, home)
+
   match at {
     some(row) => @homes[row] = home
     none => @homes.push(home)
   }
 }
 
+spec fn with_row<T: Exact>(rows: [T], at: Size?, row: T) -> [T] {
+  if at is some(replaced) and replaced < rows.size {
+    rows.with_item_at(replaced, row)
+  } else {
+    rows + [row]
+  }
+}
+
 pub fn Worksheet.set_coverage(edit self, district: Size, area: Size, is_covered: Bool) {
   require district < @districts.size and area < @areas.size
+
+  claim differs_only_in_coverage(old self, self)
+  claim every row, was in old @districts {
+    every place in 0..@areas.size {
+      @districts[row].areas.has(place)
+        == if row == district and place == area { is_covered } else { was.areas.has(place) }
+    }
+  }
 
   edit areas = @districts[district].areas
   if is_covered { areas.add(area) } else { areas.swap_remove(area) }
 }
 
+pub spec fn differs_only_in_coverage(before: Worksheet, after: Worksheet) -> Bool {
+  after.cap == before.cap
+    and after.unit == before.unit
+    and after.areas == before.areas
+    and after.homes == before.homes
+    and after.districts.size == before.districts.size
+    and every row, was in before.districts {
+      after.districts[row].name == was.name and after.districts[row].request == was.request
+    }
+}
+
 pub fn Worksheet.swap_districts(edit self, first: Size, second: Size) {
   require first < @districts.size and second < @districts.size
+
+  claim identical(self, Worksheet { ..old self, districts: @districts })
+  claim @districts.size == old @districts.size
+  claim every row, was in old @districts {
+    identical(
+      @districts[if row == first { second } else if row == second { first } else { row }],
+      was,
+    )
+  }
 
   @districts.swap(first, second)
 }
@@ -100,11 +166,17 @@ pub fn Worksheet.swap_districts(edit self, first: Size, second: Size) {
 pub fn Worksheet.remove_district(edit self, at: Size) {
   require at < @districts.size
 
+  claim identical(self, Worksheet { ..old self, districts: @districts })
+  claim identical(@districts, (old @districts).without(at))
+
   @districts.remove(at)
 }
 
 pub fn Worksheet.remove_home(edit self, at: Size) {
   require at < @homes.size
+
+  claim identical(self, Worksheet { ..old self, homes: @homes })
+  claim @homes == (old @homes).without(at)
 
   @homes.remove(at)
 }
