@@ -1,7 +1,7 @@
 // What's typed into a form, and how it's checked and entered in the worksheet.
 import ./amounts { Usd, dollars, mills }
 import ./names { Name }
-import ./worksheet { Area, Home, Worksheet }
+import ./worksheet { Area, District, Home, Worksheet, with_row }
 
 // A position is the row that's being changed, or none for a new one.
 pub type Subject = district(Size?) | area(Size?) | home(Size?) | limits
@@ -35,6 +35,30 @@ fn filled(name: Name, amount: Usd) -> [Text; 2] { [name.text, dollars(amount.uni
 
 // Returns the worksheet with the form entered in it.
 pub fn Form.entered_in(self, take sheet: Worksheet) -> Worksheet {
+  // What was typed goes in the row that the form is about.
+  claim if succeeds {
+    match @subject {
+      :district(at) => identical(result.districts, with_row(old sheet.districts, at, District {
+        name: @name(),
+        request: @amount(),
+        areas: if at is some(row) { (old sheet.districts)[row].areas } else { Set() },
+      }))
+      :area(at) =>
+        result.areas == with_row(old sheet.areas, at, Area { name: @name(), value: @amount() })
+      :home(at) => result.homes
+        == with_row(old sheet.homes, at, Home { name: @name(), value: @amount(), area: @area })
+      :limits => result.cap == @cap() and result.unit == amounts.read_unit(@fields[1])
+    }
+  }
+
+  // Nothing else changes.
+  claim if succeeds {
+    (@subject is :district(_) or identical(result.districts, old sheet.districts))
+      and (@subject is :area(_) or result.areas == old sheet.areas)
+      and (@subject is :home(_) or result.homes == old sheet.homes)
+      and (@subject is :limits or (result.cap == old sheet.cap and result.unit == old sheet.unit))
+  }
+
   var changed = sheet
   match @subject {
     :district(at) => changed.put_district(at, @name(), @amount())

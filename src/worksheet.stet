@@ -114,7 +114,8 @@ pub fn Worksheet.put_home(edit self, at: Size?, home: Home) {
   }
 }
 
-spec fn with_row<T: Exact>(rows: [T], at: Size?, row: T) -> [T] {
+// The list with one row replaced, or with no position, added at the end.
+pub spec fn with_row<T: Exact>(rows: [T], at: Size?, row: T) -> [T] {
   if at is some(replaced) and replaced < rows.size {
     rows.with_item_at(replaced, row)
   } else {
