@@ -2,6 +2,7 @@
 import extra/term_ui as ui
 import ./amounts { dollars, mills }
 import ./app { App }
+import ./area_rates { AreaRates }
 import ./cells { Row, name_column, number_column, word_column }
 import ./levy_table { LevyTable }
 
@@ -44,20 +45,17 @@ pub fn show(edit app: App) {
 fn area_row(table: LevyTable, at: Size) -> Row {
   area = table.sheet.areas[at]
   unit = table.sheet.unit
-  covering = table.sheet.districts_over(at)
-  combined = covering.sum(district => table.rates[district])
-  room = table.sheet.cap.map(cap => cap.units - combined)
-  is_full = room is some(left) and left < unit.units
+  rates = AreaRates.of(table, at)
   Row {
     cells: [
       area.name.text,
       dollars(area.value.units),
-      mills(covering.sum(district => table.needed_rates[district]), unit),
-      mills(combined, unit),
-      if room is some(left) { mills(left, unit) } else { "" },
-      if is_full { "AT CAP" } else { "" },
+      mills(rates.needed, unit),
+      mills(rates.combined, unit),
+      if rates.room is some(left) { mills(left, unit) } else { "" },
+      if rates.is_at_cap { "AT CAP" } else { "" },
     ],
-    is_capped: is_full,
+    is_capped: rates.is_at_cap,
   }
 }
 
