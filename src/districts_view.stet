@@ -1,10 +1,10 @@
 // The table of rates, and the reason for the selected district's shortfall.
 import extra/term_ui as ui
-import ./amounts { Cents, dollars, mills }
+import ./amounts { dollars, mills }
 import ./app { App }
 import ./cells { Row, name_column, number_column, word_column }
 import ./levy_table { LevyTable }
-import ./revenue { Revenue }
+import ./revenue { Revenue, Totals }
 
 pub fn show(edit app: App) {
   table = app.table
@@ -47,20 +47,25 @@ fn row(table: LevyTable, at: Size) -> Row {
 }
 
 fn cause(table: LevyTable, at: Size) -> Str {
+  require at < table.rates.size
+
+  // Every shortfall has a cause, and the cap is blamed just where it lowered the rate.
+  claim (result == "") == (Revenue.of(table, at).shortfall == 0)
+  claim (result == "CAP") == (table.rates[at] < table.needed_rates[at])
+  claim if result == "rounding" {
+    Revenue.of(table, at).lost_to_rounding == Revenue.of(table, at).shortfall
+  }
+
+  claim if result == "no value" { table.bases[at] == 0 }
+
   if table.forced_by[at] is not none { return "CAP" }
   if Revenue.of(table, at).shortfall == 0 { return "" }
   if table.bases[at] == 0 { "no value" } else { "rounding" }
 }
 
 fn totals(table: LevyTable) -> Text {
-  var raised: Cents = 0, shortfall: Cents = 0
-  for at in 0..table.rates.size {
-    money = Revenue.of(table, at)
-    raised += money.raised
-    shortfall += money.shortfall
-  }
-
-  "In all, they raise ${dollars(raised)} and are short ${dollars(shortfall)}."
+  money = Totals.of(table)
+  "In all, they raise ${dollars(money.raised)} and are short ${dollars(money.shortfall)}."
 }
 
 fn explanation(table: LevyTable, at: Size) -> List<Text> {

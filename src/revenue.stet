@@ -19,6 +19,9 @@ pub fn Revenue.of(table: LevyTable, district: Size) -> Revenue {
   claim result.shortfall >= 0 and result.lost_to_cap >= 0 and result.lost_to_rounding >= 0
   claim if table.forced_by[district] is none { result.lost_to_cap == 0 }
 
+  // A district that was cut is never shown as fully funded.
+  claim if table.forced_by[district] is not none { result.shortfall > 0 }
+
   request: Cents = table.sheet.districts[district].request.units
   base = table.bases[district]
   raised = base * table.rates[district] / rate_scale
@@ -29,4 +32,32 @@ pub fn Revenue.of(table: LevyTable, district: Size) -> Revenue {
     lost_to_cap: without_cap - raised,
     lost_to_rounding: if base > 0 { request - without_cap } else { 0 },
   }
+}
+
+// What all of the districts raise, and are short.
+pub data Totals { raised: Cents, shortfall: Cents }
+
+pub fn Totals.of(table: LevyTable) -> Totals {
+  claim result.raised == range_list(0, table.rates.size).sum(at => raised_by(table, at))
+  claim result.raised + result.shortfall
+    == table.sheet.districts.sum(district => district.request.units)
+  claim result.raised >= 0 and result.shortfall >= 0
+
+  var raised: Cents = 0, shortfall: Cents = 0
+  for at in 0..table.rates.size {
+    invariant raised == range_list(0, at).sum(done => raised_by(table, done))
+    invariant raised + shortfall
+      == table.sheet.districts[..at].sum(district => district.request.units)
+    invariant raised >= 0 and shortfall >= 0
+
+    money = Revenue.of(table, at)
+    raised += money.raised
+    shortfall += money.shortfall
+  }
+
+  Totals { raised, shortfall }
+}
+
+spec fn raised_by(table: LevyTable, district: Int) -> Int {
+  (table.bases.get(district) else 0) * (table.rates.get(district) else 0) / rate_scale
 }
