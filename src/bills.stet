@@ -2,10 +2,16 @@
 import ./amounts { Cents, Rate, Usd, rate_scale }
 import ./levy_table { LevyTable }
 import ./trimming { combined_from }
-import ./worksheet { Home }
+import ./worksheet { District, Home }
 
 // `taxes` has the amount for each of `districts`.
-pub data Bill { districts: List<Size>, taxes: List<Cents>, total: Cents, total_without_cap: Cents }
+pub data Bill {
+  districts: List<Size>,
+  taxes: List<Cents>,
+  total: Cents,
+  total_without_cap: Cents,
+  savings: Cents,
+}
 
 pub fn Bill.of(table: LevyTable, home: Home) -> Bill {
   require home.area < table.sheet.areas.size
@@ -26,17 +32,37 @@ pub fn Bill.of(table: LevyTable, home: Home) -> Bill {
     result.total <= nearest_cent(home.value.units * cap.units)
   }
 
+  claim result.total_without_cap == nearest_cent(
+    home.value.units * combined_from(0, home.area, table.sheet.districts, table.needed_rates)
+  )
+  claim result.total + result.savings == result.total_without_cap
+
+  // The cap never raises a bill, and saves nothing unless it cut one of the home's districts.
+  claim result.savings >= 0
+  claim if result.districts.all(at => table.forced_by[at] is none) { result.savings == 0 }
+
   districts = table.sheet.districts_over(home.area)
   rates = districts.map(at => table.rates[at])
-  proof filter_sum(
-    range_list(0, table.rates.size),
-    at => table.sheet.districts[at].areas.has(home.area),
-    at => table.rates[at],
-  )
+  needed_rates = districts.map(at => table.needed_rates[at])
+  proof covering_rates_add_up(home.area, table.sheet.districts, table.rates)
+  proof covering_rates_add_up(home.area, table.sheet.districts, table.needed_rates)
   prove rates.sum() == combined_from(0, home.area, table.sheet.districts, table.rates)
+  prove needed_rates.sum() == combined_from(0, home.area, table.sheet.districts, table.needed_rates)
+  prove rates.sum() <= needed_rates.sum()
+  prove home.value.units * rates.sum() <= home.value.units * needed_rates.sum()
   (taxes, total) = itemize(home.value, rates)
-  (_, total_without_cap) = itemize(home.value, districts.map(at => table.needed_rates[at]))
-  Bill { districts, taxes, total, total_without_cap }
+  (_, total_without_cap) = itemize(home.value, needed_rates)
+  Bill { districts, taxes, total, total_without_cap, savings: total_without_cap - total }
+}
+
+// Adding the rates of just the districts over an area gives its combined rate.
+proof fn covering_rates_add_up(area: Size, districts: [District], rates: [Rate]) {
+  require rates.size == districts.size
+
+  claim range_list(0, rates.size).filter(at => districts[at].areas.has(area)).sum(at => rates[at])
+    == combined_from(0, area, districts, rates)
+
+  filter_sum(range_list(0, rates.size), at => districts[at].areas.has(area), at => rates[at])
 }
 
 // `exact` is a value times a rate.

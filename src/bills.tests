@@ -8,6 +8,7 @@ test "a bill has a line for each district over the home, at the district's one r
     taxes: [100_00, 500_00, 1_000_00],
     total: 1_600_00,
     total_without_cap: 1_700_00,
+    savings: 100_00,
   }
 
   expect Bill.of(table, table.sheet.homes[1]) == Bill {
@@ -15,6 +16,7 @@ test "a bill has a line for each district over the home, at the district's one r
     taxes: [250_00, 2_500_00],
     total: 2_750_00,
     total_without_cap: 3_000_00,
+    savings: 250_00,
   }
 }
 
@@ -29,7 +31,7 @@ test "odd cents go to the lines that lost the most, and in a tie to the first" {
 test "a home that no district covers pays nothing" {
   table = LevyTable.of(county(10, [("Island", 500)], []))
   bill = Bill.of(table, Home { name: named("Hut"), value: 500, area: 0 })
-  expect bill == Bill { districts: [], taxes: [], total: 0, total_without_cap: 0 }
+  expect bill == Bill { districts: [], taxes: [], total: 0, total_without_cap: 0, savings: 0 }
 }
 
 test "the largest requests on the smallest area don't overflow" {

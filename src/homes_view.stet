@@ -57,9 +57,9 @@ fn home_row(table: LevyTable, home: Home) -> Row {
       dollars(home.value.units),
       dollars(bill.total_without_cap),
       dollars(bill.total),
-      dollars(bill.total_without_cap - bill.total),
+      dollars(bill.savings),
     ],
-    is_capped: bill.total < bill.total_without_cap,
+    is_capped: bill.savings > 0,
   }
 }
 
