@@ -23,6 +23,11 @@ pub fn Bill.of(table: LevyTable, home: Home) -> Bill {
     is_within_a_cent(result.taxes[line], home.value.units * table.rates[district])
   }
 
+  claim gives_odd_cents_in_turn(
+    result.taxes,
+    home.value.units,
+    result.districts.map(at => table.rates[at]),
+  )
   claim result.total == nearest_cent(
     home.value.units * combined_from(0, home.area, table.sheet.districts, table.rates)
   )
@@ -72,6 +77,23 @@ spec fn is_within_a_cent(tax: Int, exact: Int) -> Bool {
   exact - rate_scale < tax * rate_scale < exact + rate_scale
 }
 
+// A line that's rounded up had a larger fraction of a cent than any that isn't, or an equal one and
+// an earlier place.
+spec fn gives_odd_cents_in_turn(taxes: [Cents], value: Int, rates: [Rate]) -> Bool {
+  taxes.size == rates.size and every up in 0..rates.size {
+    every down in 0..rates.size {
+      if taxes[up] * rate_scale > value * rates[up]
+          and taxes[down] * rate_scale <= value * rates[down] {
+        comes_first(value * rates[up] % rate_scale, up, value * rates[down] % rate_scale, down)
+      }
+    }
+  }
+}
+
+spec fn comes_first(fraction: Int, line: Int, other_fraction: Int, other_line: Int) -> Bool {
+  fraction > other_fraction or (fraction == other_fraction and line < other_line)
+}
+
 // Returns the tax at each rate, and the total. Each line is rounded down, and then the cents that
 // the total still needs go to the lines that lost the most, or in a tie to the first.
 fn itemize(value: Usd, rates: [Rate]) -> (List<Cents>, Cents) {
@@ -80,6 +102,7 @@ fn itemize(value: Usd, rates: [Rate]) -> (List<Cents>, Cents) {
   claim result.0.size == rates.size and result.0.sum() == result.1
   claim result.1 == nearest_cent(value.units * rates.sum())
   claim every line, rate in rates { is_within_a_cent(result.0[line], value.units * rate) }
+  claim gives_odd_cents_in_turn(result.0, value.units, rates)
 
   var taxes = List<Cents>(), fractions = List<i128>()
   for line, rate in rates {
@@ -102,6 +125,14 @@ fn itemize(value: Usd, rates: [Rate]) -> (List<Cents>, Cents) {
     invariant every line in 0..rates.size {
       -rate_scale < fractions[line] < rate_scale
         and taxes[line] * rate_scale + fractions[line] == value.units * rates[line]
+    }
+
+    invariant every up in 0..rates.size {
+      every down in 0..rates.size {
+        if fractions[up] < 0 and fractions[down] >= 0 {
+          comes_first(fractions[up] + rate_scale, up, fractions[down], down)
+        }
+      }
     }
 
     line = fractions.find_max_by(fraction => fraction) else panic("a bill with no lines is zero")
