@@ -32,6 +32,7 @@
 - What a district raises is rounded down to the cent.
 - A bill's odd cents go to the lines with the largest fractions, and in a tie to the earlier district.
 - The area that's named for a cut is the district's one with the least room, or in a tie the first.
+  That room doesn't count the districts that are earlier in the order, since they give way to it.
 - An area is "at cap" if it has no room for one more unit.
 - An area with no taxable value is still held to the cap.
 - A sample home adds nothing to its area's taxable value.

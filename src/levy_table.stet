@@ -1,6 +1,6 @@
 // The rates that a worksheet comes to, and what each district raises with them.
 import ./amounts { Cents, Rate, Unit, Usd, rate_scale }
-import ./trimming { Trimmed, combined_from, round_down }
+import ./trimming { Trimmed, combined_from, is_tightest, round_down }
 import ./worksheet { Area, District, Worksheet }
 
 // The lists have an item for each of the sheet's districts. A table holds its own worksheet, so it
@@ -44,6 +44,9 @@ pub type LevyTable {
         and @sheet.cap is some(cap)
         and combined_from(at, area, @sheet.districts, @rates) + @sheet.unit.units > cap.units
     }
+  }
+  claim every at, forced in @forced_by {
+    if forced is some(area) { is_tightest(area, at, @sheet.districts, @rates) }
   }
 
 spec fn base_of(district: District, areas: [Area]) -> Int {

@@ -65,6 +65,17 @@ test "of two areas that are equally full, the first is named, even if it has no 
   expect table.rates == [1 * mill] and table.forced_by == [0]
 }
 
+test "an area that's only full because of an earlier district isn't named for a cut" {
+  // East cuts Fire from 8 mills to 4. Park then takes the rest of West's room, so both are full.
+  sheet = county(
+    10,
+    [("West", 1_000_000), ("East", 1_000_000)],
+    [("Park", 6_000, [0]), ("Fire", 16_000, [0, 1]), ("School", 6_000, [1])],
+  )
+  table = LevyTable.of(sheet)
+  expect table.rates == [6 * mill, 4 * mill, 6 * mill] and table.forced_by == [none, 1, none]
+}
+
 // Does what a clerk might by hand. It trims from the front of the order, and then from the back
 // hands back what turns out to fit. It takes large steps first, and ends with single units.
 fn trimmed_by_hand(sheet: Worksheet, needed: [Rate], cap: Rate) -> List<Rate> {

@@ -15,6 +15,16 @@ spec fn rate_in(area: Size, at: Int, districts: [District], rates: [Rate]) -> In
   }
 }
 
+// Of a district's areas, this one has the least room once that district and those after it have
+// their rates, or in a tie is the first.
+pub spec fn is_tightest(area: Size, at: Int, districts: [District], rates: [Rate]) -> Bool {
+  0 <= at < districts.size and every other in districts[at].areas {
+    combined_from(at, other, districts, rates) < combined_from(at, area, districts, rates)
+      or (combined_from(at, other, districts, rates) == combined_from(at, area, districts, rates)
+        and area <= other)
+  }
+}
+
 // `forced_by` is the area that holds a district's rate down, or none if it wasn't cut.
 pub data Trimmed { rates: List<Rate>, forced_by: List<Size?> }
 
@@ -44,6 +54,10 @@ pub fn trim(
         and districts[at].areas.has(area)
         and combined_from(at, area, districts, result.rates) + unit.units > cap.units
     }
+  }
+
+  claim every at, forced in result.forced_by {
+    if forced is some(area) { is_tightest(area, at, districts, result.rates) }
   }
 
   var rates = List.filled(districts.size, Rate(0))
@@ -80,6 +94,12 @@ fn grant(areas: Set<Size>, needed: Rate, unit: Unit, edit room: List<Rate>) -> (
   claim match result.1 {
     none => result.0 == needed
     some(area) => result.0 < needed and areas.has(area) and room[area] < unit.units
+  }
+
+  claim if result.1 is some(area) {
+    every other in areas {
+      room[area] < room[other] or (room[area] == room[other] and area <= other)
+    }
   }
 
   tightest = areas.keys().min_by(area => (room[area], area)) else return (needed, none)
