@@ -1,23 +1,5 @@
-// A Session runs the view with no terminal.
+import ./clerks { Clerk, clear, down, escape }
 import ./counties { county, small_county }
-
-const down = "\x1b[B"
-const escape = "\x1b"
-const clear = "\x15"
-
-// A clerk at a screen of 80 by 24.
-type Clerk { app: App, session: ui.Session }
-
-fn Clerk.new(take sheet: Worksheet) -> Clerk {
-  Clerk { app: App.new(sheet), session: ui.Session.new((80, 24)) }
-}
-
-// Types the keys, and returns the screen's lines without their borders and padding.
-fn Clerk.press(edit self, keys: Str) -> List<Text> {
-  @session.send_keys(keys, uses_alt: false)
-  frame = @session.render((edit provider) => with ui.View = edit provider { show(edit @app) })
-  frame.text().lines().map(line => line.replace("│", " ").words().list().join(" "))
-}
 
 test "the table shows each district's rate, its shortfall and the cause" {
   var clerk = Clerk(small_county(16))

@@ -1,0 +1,22 @@
+// A clerk for the other tests. Her Session runs the view with no terminal.
+import extra/term_ui as ui
+import ./app { App }
+import ./view
+import ./worksheet { Worksheet }
+
+pub const down = "\x1b[B"
+pub const escape = "\x1b"
+pub const clear = "\x15"
+
+pub data Clerk { app: App, session: ui.Session }
+
+pub fn Clerk.new(take sheet: Worksheet, screen_size: (Int, Int) = (80, 24)) -> Clerk {
+  Clerk { app: App.new(sheet), session: ui.Session.new(screen_size) }
+}
+
+// Types the keys, and returns the screen's lines without their borders and padding.
+pub fn Clerk.press(edit self, keys: Str) -> List<Text> {
+  @session.send_keys(keys, uses_alt: false)
+  frame = @session.render((edit provider) => with ui.View = edit provider { view.show(edit @app) })
+  frame.text().lines().map(line => line.replace("│", " ").words().list().join(" "))
+}
