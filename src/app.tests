@@ -1,0 +1,188 @@
+// Makes generated changes with the keys, and compares the worksheet with a plain model after each.
+import ./amounts { Cap, Unit, Usd }
+import ./clerks { Clerk, clear, down, escape }
+import ./counties { Sketch }
+import ./worksheet_json
+
+// It refers to areas by name, so it has no positions to renumber.
+data Model { cap: Cap?, unit: Unit, lists: [List<Entry>; 3] }
+
+// A row of any tab. A district has any number of areas, a home has one, and an area has none.
+data Entry { name: Text, amount: Usd, areas: Set<Text> = Set() }
+
+const districts = 0
+const areas = 1
+const homes = 2
+
+fn Model.of(sheet: Worksheet) -> Model {
+  names = sheet.areas.map(area => area.name.text)
+  Model {
+    cap: sheet.cap,
+    unit: sheet.unit,
+    lists: [
+      sheet.districts.map(district => Entry {
+        name: district.name.text,
+        amount: district.request,
+        areas: Set.of(district.areas.map(area => names[area])),
+      }),
+      sheet.areas.map(area => Entry { name: area.name.text, amount: area.value }),
+      sheet.homes.map(home => Entry {
+        name: home.name.text,
+        amount: home.value,
+        areas: Set.of([names[home.area]]),
+      }),
+    ],
+  }
+}
+
+// There are few, so that they often clash.
+table TypedName | text: Str {
+  port          | "Port"
+  shouted       | "PORT"
+  area          | "area 1"
+  district      | "district 1"
+  shortcuts     | "quarry road"
+}
+
+// A row is counted round its list, so any number will do.
+type Change =
+  | add(Tab, TypedName, Usd, area: u8)
+  | amend(Tab, row: u8, TypedName, Usd, area: u8)
+  | delete(Tab, row: u8)
+  | toggle(district: u8, area: u8, is_from_area: Bool)
+  | move(district: u8, is_later: Bool)
+  | set_limits(Cap?, Unit)
+
+type Step = change(Change) | undo | redo
+type Steps = List<Step> where it.size <= 12
+
+const up = "\x1b[A"
+const first_row = "\x1b[H"
+
+fn select(list: Size, row: Int) -> Text { "{list + 1}{first_row}{down.repeat(row)}" }
+
+// Makes the change in the model, and returns the keys that ask the program for it.
+fn Model.make(edit self, change: Change) -> Text {
+  match change {
+    :add(tab, name, amount, area) =>
+      "{Int(tab) + 1}a" + @enter(Int(tab), none, name.text, amount, area)
+    :amend(tab, row, name, amount, area) => {
+      at = @row(Int(tab), row) else return ""
+      "{select(Int(tab), at)}e" + @enter(Int(tab), at, name.text, amount, area)
+    }
+    :delete(tab, row) => {
+      at = @row(Int(tab), row) else return ""
+      @delete(Int(tab), at)
+      "{select(Int(tab), at)}d"
+    }
+    :toggle(district_row, area_row, is_from_area) => {
+      district = @row(districts, district_row) else return ""
+      area = @row(areas, area_row) else return ""
+      name = copy @lists[areas][area].name
+      edit covered = @lists[districts][district].areas
+      if covered.has(name) { covered.swap_remove(name) } else { covered.add(name) }
+      if is_from_area { return "{select(areas, area)} {down.repeat(district)} \r" }
+      "{select(districts, district)} {down.repeat(area)} \r"
+    }
+    :move(row, is_later) => {
+      at = @row(districts, row) else return ""
+      other = if is_later { at + 1 } else { at - 1 }
+      if 0 <= other < @lists[districts].size { @lists[districts].swap(at, other) }
+      select(districts, at) + if is_later { "]" } else { "[" }
+    }
+    :set_limits(cap, unit) => {
+      (@cap, @unit) = (cap, unit)
+      "c{clear}{cap?.text() else ""}\r{clear}{unit.text()}\r"
+    }
+  }
+}
+
+fn Model.row(self, list: Size, choice: u8) -> Size? {
+  if @lists[list].is_empty() { none } else { Int(choice) % @lists[list].size }
+}
+
+// Fills in the form for a row, or with none for a new one, and returns the keys for that.
+fn Model.enter(edit self, list: Size, row: Size?, name: Str, amount: Usd, area_row: u8) -> Text {
+  var entry = Entry { name, amount }, keys = "{clear}{name}\r{clear}{amount.text()}"
+  if list == homes {
+    area = @row(areas, area_row) else return ""
+    entry.areas.add(@lists[areas][area].name)
+    keys.add(up.repeat(@lists[areas].size) + down.repeat(area))
+  } else if any at, other in @lists[list] {
+    at != row and other.name.lower_ascii() == name.lower_ascii()
+  } {
+    return "{keys}\r{escape}"
+  }
+
+  if row is some(at) {
+    was = copy @lists[list][at]
+    if list == districts { entry.areas = was.areas }
+    if list == areas { @replace_area(was.name, name) }
+    @lists[list][at] = entry
+  } else {
+    @lists[list].push(entry)
+  }
+
+  "{keys}\r"
+}
+
+fn Model.delete(edit self, list: Size, at: Size) {
+  name = copy @lists[list][at].name
+  if list == areas {
+    if @lists[homes].any(home => home.areas.has(name)) { return }
+    @replace_area(name, none)
+  }
+
+  @lists[list].remove(at)
+}
+
+fn Model.replace_area(edit self, name: Str, new_name: Str?) {
+  for edit list in @lists {
+    for edit entry in list {
+      if not entry.areas.has(name) { continue }
+      entry.areas.swap_remove(name)
+      if new_name is some(renamed) { entry.areas.add(renamed) }
+    }
+  }
+}
+
+fn follow(take sheet: Worksheet, steps: [Step]) {
+  var versions: List<Model> = [Model.of(sheet)], current = 0, clerk = Clerk(sheet)
+  for step in steps {
+    match step {
+      :change(change) => {
+        var model = copy versions[current]
+        _ = clerk.press(model.make(change))
+        if model != versions[current] {
+          current += 1
+          versions.truncate(current)
+          versions.push(model)
+        }
+      }
+      :undo => {
+        _ = clerk.press("u")
+        current = max(current - 1, 0)
+      }
+      :redo => {
+        _ = clerk.press("r")
+        current = min(current + 1, versions.size - 1)
+      }
+    }
+
+    expect clerk.app.dialog is :closed and Model.of(clerk.app.table.sheet) == versions[current]
+  }
+
+  expect Model.of(worksheet_json.decode(worksheet_json.encode(clerk.app.table.sheet)))
+    == versions[current]
+}
+
+test "each change, undo and redo does just what was asked, and the result can be saved" (
+  sketch: Sketch,
+  steps: Steps,
+) {
+  follow(sketch.worksheet(), steps)
+}
+
+test "a worksheet that starts empty follows the model too" (steps: Steps) {
+  follow(Worksheet.new(), steps)
+}
