@@ -10,25 +10,29 @@ const max_undo_steps = 100
 pub type Tab = districts | areas | homes
 pub type Dialog = closed | form(Form) | checklist(Checklist) | replace_export
 
-pub data App {
+pub type App {
   // It's frozen because the event loop copies the state at every key.
-  table: Frozen<LevyTable>,
-  tab: Tab = :districts,
+  pub readonly table: Frozen<LevyTable>,
+  pub tab: Tab = :districts,
   // The selected row of each tab's table, and of the list of districts below an area or a home.
-  district: Size = 0,
-  area: Size = 0,
-  home: Size = 0,
-  line: Size = 0,
-  dialog: Dialog = :closed,
+  pub district: Size = 0,
+  pub area: Size = 0,
+  pub home: Size = 0,
+  pub line: Size = 0,
+  pub dialog: Dialog = :closed,
   // A message that stays until the next key.
-  notice: Text = "",
+  pub notice: Text = "",
   // A warning that stays until the worksheet has been saved.
-  save_problem: Text = "",
+  pub save_problem: Text = "",
   // This goes up whenever the table is replaced.
-  revision: Int = 0,
-  past: List<Version> = [],
-  undone: List<Version> = [],
+  pub readonly revision: Int = 0,
+  pub readonly past: List<Version> = [],
+  pub readonly undone: List<Version> = [],
 }
+  // Saving looks only at the revision, so a change that left it alone would be lost.
+  claim every method {
+    @revision > old @revision or (@revision == old @revision and identical(@table, old @table))
+  }
 
 // What undo or redo goes back to, and the tab on which to see the change.
 pub data Version { table: Frozen<LevyTable>, tab: Tab }
@@ -37,6 +41,12 @@ pub fn App.new(take sheet: Worksheet) -> App { App { table: Frozen.of(LevyTable.
 
 // Every change to the worksheet goes through here.
 fn App.change_to(edit self, take sheet: Worksheet) {
+  claim identical(@table.sheet, old sheet)
+    or (old sheet == old @table.sheet and identical(self, old self))
+  claim if old sheet != old @table.sheet {
+    @past.last() is some(version) and identical(version.table, old @table)
+  }
+
   if sheet == @table.sheet { return }
   @past.push(Version { table: @table, tab: @tab })
   if @past.size > max_undo_steps { @past.remove(0) }

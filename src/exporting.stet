@@ -7,6 +7,10 @@ import ./rates_csv
 
 // Call this from the view.
 pub fn handle_keys(edit app: App, target: Path, worksheet_file: Path) {
+  claim before export_rates(may_replace: replaces) {
+    not replaces or last ui.is_pressed(key: :char('y')) returned true
+  }
+
   if ui.is_pressed(:char('x'), help: "export") {
     export_rates(edit app, target, worksheet_file, may_replace: false)
   }
@@ -25,6 +29,11 @@ pub fn handle_keys(edit app: App, target: Path, worksheet_file: Path) {
 }
 
 fn export_rates(edit app: App, target: Path, worksheet_file: Path, may_replace: Bool = false) {
+  claim never uses files except [files.read, io.save, io.save_new]
+  claim before io.save(path, _, _) {
+    may_replace and last io.is_same_file(path, worksheet_file) returned false
+  }
+
   {
     if io.is_same_file(target, worksheet_file) {
       app.notice = "Not exported: {target.display()} is the worksheet itself."

@@ -25,6 +25,9 @@ fn Options.export_path(self) -> Path {
   if @export_to is some(file) { file.path() } else { "levy-rates.csv" }
 }
 
+// Only a save or an export writes to a file.
+claim never uses files except [files.read, saving.Saver.save, exporting.export_rates]
+
 // How long the program has to finish after a signal such as SIGTERM.
 const time_to_stop = 5s
 

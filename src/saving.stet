@@ -31,6 +31,11 @@ pub fn load(path: Path) -> (Worksheet, Saver) {
 
 // Saves the worksheet if it has changed since it was last saved.
 pub fn Saver.save(edit self, path: Path, app: App, overwrites: Bool = false) {
+  // A revision counts as saved only once it has been written.
+  claim @saved_revision == if succeeds { app.revision } else { old @saved_revision }
+  claim if succeeds and app.revision != old @saved_revision { io.update returned _ }
+  claim never uses files except [io.update]
+
   if app.revision == @saved_revision { return }
   contents = worksheet_json.encode(app.table.sheet)
   version = sha256.sha256(contents)
@@ -46,6 +51,10 @@ pub fn Saver.save(edit self, path: Path, app: App, overwrites: Bool = false) {
 
 // Call this from the view. After a failure, the clerk is told and the save is tried again.
 pub fn Saver.autosave(edit self, path: Path, edit app: App) {
+  claim before Saver.save(overwrites: replaces) {
+    not replaces or (old @has_conflict and last ui.is_pressed(key: :char('w')) returned true)
+  }
+
   if app.revision == @saved_revision { return }
   is_due = if app.save_problem.is_empty() {
     ui.every("save", save_delay)
