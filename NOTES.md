@@ -42,5 +42,6 @@
 - A save that fails is shown and tried again. If the file was changed elsewhere, it's written over
   only when the clerk presses `w`. If she quits with changes unsaved, the worksheet is printed, and
   the exit code is 1.
-- An export asks before it replaces a file, and never replaces the worksheet.
+- An export asks before it replaces a file, and never replaces the worksheet, or takes the name of
+  one that hasn't been saved yet.
 - A name or a number that doesn't fit the screen ends in an ellipsis. The export has every digit.

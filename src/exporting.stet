@@ -35,7 +35,8 @@ fn export_rates(edit app: App, target: Path, worksheet_file: Path, may_replace: 
   }
 
   {
-    if io.is_same_file(target, worksheet_file) {
+    // A new worksheet has no file yet, so only the comparison of paths can recognize it.
+    if io.is_same_file(target, worksheet_file) or io.is_within(target, worksheet_file) {
       app.notice = "Not exported: {target.display()} is the worksheet itself."
       return
     }

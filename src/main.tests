@@ -126,6 +126,33 @@ test "a full disk is shown until the save goes through" with scenarios {
   })
 }
 
+test "quitting with a full disk prints the whole worksheet, and leaves the file" with scenarios {
+  with_county(() => {
+    levy = open("county.json")
+    set_disk_fault(:full)
+    levy.type_text("dq")
+    expect levy.wait_for_exit(10s) == 1
+    var sheet = small_county(16)
+    sheet.remove_district(0)
+    expect levy.terminal_output().replace("\r", "").contains(worksheet_json.encode(sheet))
+    expect districts_in("county.json") == ["Fire", "Town", "School"]
+  })
+}
+
+test "a save that fails partway is never taken for someone else's change" with scenarios {
+  with_county(() => {
+    levy = open("county.json")
+    simulate(except: [:crash, :power_loss], () => {
+      levy.type_text("d")
+      wait(1s)
+    })
+
+    levy.type_text("dq")
+    expect levy.wait_for_exit(10s) == 0
+    expect districts_in("county.json") == ["School"]
+  })
+}
+
 test "of two runs that change a file at once, one saves and the other says that it hasn't"
     with scenarios {
   with_county(() => {
@@ -153,6 +180,8 @@ test "a file that was changed elsewhere is written over only at w" with scenario
     levy = open("county.json")
     write_file("county.json", "someone's notes")
     press(levy, "wd", "Press w to write over it")
+    press(levy, "aWwwow", "Wwwow")  // A w that's typed in a form is only a letter.
+    levy.type_text("\x1b")
     wait(10s)
     expect read_file("county.json") == "someone's notes"
     levy.type_text("w")
@@ -180,5 +209,14 @@ test "an export that fails says so, and none replaces the worksheet" with scenar
     press(open("county.json --export nowhere/rates.csv"), "x", "Not exported")
     press(open("county.json --export ./county.json"), "x", "is the worksheet itself")
     expect districts_in("county.json") == ["Fire", "Town", "School"]
+  })
+}
+
+test "an export doesn't take the place of a worksheet that isn't saved yet" with scenarios {
+  with_county(() => {
+    levy = open("new.json --export new.json")
+    levy.type_text("aPort\r75\rxq")
+    expect levy.wait_for_exit(5s) == 0
+    expect districts_in("new.json") == ["Port"]
   })
 }
