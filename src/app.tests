@@ -186,3 +186,21 @@ test "each change, undo and redo does just what was asked, and the result can be
 test "a worksheet that starts empty follows the model too" (steps: Steps) {
   follow(Worksheet.new(), steps)
 }
+
+test "any row's form or checklist opens with what it has, so accepting it changes nothing" (
+  sketch: Sketch,
+) {
+  sheet = sketch.worksheet()
+  var clerk = Clerk(sheet)
+  _ = clerk.press("c\r\r")
+  for list, entries in Model.of(sheet).lists {
+    for row in 0..entries.size {
+      _ = clerk.press("{select(list, row)}e\r\r")
+
+      // With no districts there's no checklist, and the Enter would open a form.
+      if list != homes and not sheet.districts.is_empty() { _ = clerk.press(" \r") }
+    }
+  }
+
+  expect clerk.app.dialog is :closed and clerk.app.revision == 0
+}
