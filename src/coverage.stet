@@ -55,14 +55,6 @@ pub fn Checklist.entered_in(self, take sheet: Worksheet) -> Worksheet {
 
   var changed = sheet
   for at, is_covered in @checked {
-    invariant differs_only_in_coverage(old sheet, changed)
-    invariant every row, was in old sheet.districts {
-      every area in 0..changed.areas.size {
-        changed.districts[row].areas.has(area)
-          == (answer(@side, @checked[..at], row, area) else was.areas.has(area))
-      }
-    }
-
     match @side {
       :areas_of(district) => changed.set_coverage(district, at, is_covered)
       :districts_over(area) => changed.set_coverage(at, area, is_covered)

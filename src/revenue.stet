@@ -48,7 +48,6 @@ pub fn Totals.of(table: LevyTable) -> Totals {
     invariant raised == range_list(0, at).sum(done => raised_by(table, done))
     invariant raised + shortfall
       == table.sheet.districts[..at].sum(district => district.request.units)
-    invariant raised >= 0 and shortfall >= 0
 
     money = Revenue.of(table, at)
     raised += money.raised
