@@ -64,6 +64,9 @@ fn run_on_screen(edit state: State, options: Options) -> ui.Ending {
 }
 
 fn save_or_print(edit state: State, file: cli.File) {
+  // Quitting never writes over a change that was made elsewhere.
+  claim before saving.Saver.save(overwrites: replaces) { not replaces }
+
   state.saver.save(file.path(), state.app) catch e {
     Console.print(worksheet_json.encode(state.app.table.sheet))
     reason: LogLine = match e {
