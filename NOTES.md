@@ -20,6 +20,8 @@
 5. A bill's lines add up to its total, to the cent, and no line is a cent or more from its exact share.
 6. What a district raises and its shortfall add up to its request.
 7. Nothing that I've entered is lost or overwritten without my being told.
+8. A change alters only what it's about. Deleting an area moves no home, and leaves each district its
+   other areas.
 
 ## Other rules
 - A new worksheet has no cap, and a unit of 0.001. A blank cap means none.

@@ -35,18 +35,46 @@ For any worksheet:
 - A district's needed rate is the most whole units that don't raise more than it asked for. Its rate
   is a whole number of units too, and no higher.
 - A district is cut only if one more unit would put one of its areas over the cap, and every
-  district that's earlier in the order and covers that area is already at zero.
+  district that's earlier in the order and covers that area is already at zero. The area that's named
+  is the one where the later districts leave it the least room, or in a tie the first.
 - What a district raises and its shortfall add up to its request. If it has anything to tax, the
-  shortfall is its loss to the cap plus its loss to rounding.
+  shortfall is its loss to the cap plus its loss to rounding. The totals are the sums over all
+  districts. Every shortfall has a cause, which is CAP just when the rate is below the needed rate.
+- An area's Needed and Combined are the sums over its districts, and its Room is the cap less
+  Combined. It's AT CAP just when one more unit wouldn't fit, as is any area that's named for a cut.
 - A bill has a line for each district that covers the home, less than a cent from the home's value
   times that district's one rate. The lines add up to the total, which is the value times the
-  combined rate, to the nearest cent.
-- No district or home refers to an area that isn't in the worksheet.
+  combined rate, to the nearest cent. The odd cents go to the lines with the largest fractions, and
+  in a tie to the earlier district.
+- A bill's total with no cap is the value times the needed rates, to the nearest cent. The home saves
+  the difference, which is never negative, and is zero if none of its districts was cut.
+
+For any change to one:
+
+- Deleting an area leaves every home in the area that it was in, and every district with the rest of
+  its areas and no others. It's refused just when a home is in the area.
+- Adding, editing, moving or deleting a row, or accepting a checklist, does that and leaves all else
+  as it was. Setting the cap and unit changes no row. A change that's refused changes nothing.
+- No district or home refers to an area that isn't in the worksheet. No two districts, or two areas,
+  share a name.
+- Every change, undo and redo marks the worksheet as needing a save, and a save clears that mark only
+  once its write has succeeded.
+- Only a save or an export writes to a file. An export replaces a file only after `y`, and after
+  checking that it isn't the worksheet. A save is told to write over a change that was made elsewhere
+  only after `w`.
 
 ## What's only tested
 
-Reading and showing numbers, the screens and keys, undo, a bill's total with no cap, which line gets
-an odd cent, saving, loading and the export. So is the rule that deleting an area leaves the other
-areas their districts and homes. Saving is tried with a full disk, a power cut, signals and two runs
-on one file. A script checks the export of a county of 1,500 districts and 5,000 areas with exact
-fractions. Overflow is checked at run time.
+The proofs of the figures stop at the numbers. Formatting them, putting each in its column, and the
+sentences that explain a cut are tested: all three tabs and the export are compared with a plain
+version, for generated counties with amounts, caps and units of any size. A script checks the export
+of a county of 1,500 districts and 5,000 areas with exact fractions.
+
+The proofs of a change start from the row and the values that it's given. That the keys choose the
+right change and row, what a form opens with, and undo and redo are tested, mostly against a plain
+model. So are reading typed numbers, and which spellings count as the same name.
+
+What a save writes, that it happens, noticing a change made elsewhere, and loading are tested. Saving
+is tried with a full or failing disk, a power cut, signals and two runs on one file.
+
+Overflow, and that a row exists, are checked at run time. The proofs don't rule out a panic.
