@@ -190,6 +190,21 @@ test "a file that was changed elsewhere is written over only at w" with scenario
   })
 }
 
+test "quitting prints the worksheet if another run has written over its saved changes"
+    with scenarios {
+  with_county(() => {
+    (first, second) = (open("county.json"), open("county.json"))
+    first.type_text("aPort\r1\r")
+    expect becomes_true(2s, () => districts_in("county.json").has("Port"))
+    press(second, "aPark\r1\r", "Press w to write over it")
+    second.type_text("wq")
+    expect second.wait_for_exit(5s) == 0
+    first.type_text("q")
+    expect first.wait_for_exit(5s) == 1 and first.terminal_output().contains(`"name": "Port"`)
+    expect districts_in("county.json") == ["Fire", "Town", "School", "Park"]
+  })
+}
+
 test "x exports the rates, and asks before it replaces a file" with scenarios {
   with_county(() => {
     levy = open("county.json")
