@@ -2,10 +2,10 @@
 import unix
 import extra/tui
 import server/scenarios {
-  HostProcess, becomes_true, holds, read_file, run_command, set_disk_fault, wait, start_command,
-  write_file,
+  HostProcess, becomes_true, holds, read_file, remove_file, run_command, set_disk_fault, wait,
+  start_command, write_file,
 }
-import ./counties { small_county }
+import ./counties { named, small_county }
 
 // Runs a scene on a machine that has the small county in county.json.
 fn with_county(scene: fn()) {
@@ -202,6 +202,56 @@ test "quitting prints the worksheet if another run has written over its saved ch
     first.type_text("q")
     expect first.wait_for_exit(5s) == 1 and first.terminal_output().contains(`"name": "Port"`)
     expect districts_in("county.json") == ["Fire", "Town", "School", "Park"]
+  })
+}
+
+// What can happen while a worksheet is open. The last three are someone else's doing.
+type Event = add_district | pause | press_w | replace_file | restore_file | remove_file
+type Events = List<Event> where it.size <= 6
+
+test "whatever becomes of the file, her changes end up in it or are printed" (
+  events: Events,
+  quits_by_ctrl_c: Bool,
+) with scenarios {
+  with_county(() => {
+    original = read_file("county.json") else panic("the county is there")
+    levy = open("county.json")
+    var sheet = small_county(16), has_foreign_file = false, is_shared = false
+    for at, event in events {
+      match event {
+        :add_district => {
+          press(levy, "aPort {at}\r1\r", "╭ Port {at} ─")
+          sheet.put_district(none, named("Port {at}"), 1)
+        }
+        :pause => wait(3s)
+        :press_w => press(levy, "w", "")
+        :replace_file => write_file("county.json", "someone's notes")
+        :restore_file => write_file("county.json", original)
+        :remove_file => remove_file("county.json")
+      }
+
+      if event is :replace_file | :restore_file | :remove_file { is_shared = true }
+      if event is not :add_district and event is not :pause {
+        has_foreign_file = event is :replace_file
+      }
+    }
+
+    before = read_file("county.json")
+    levy.type_text(if quits_by_ctrl_c { "\x03" } else { "q" })
+    exit_code = levy.wait_for_exit(10s)
+    after = read_file("county.json")
+    hers = worksheet_json.encode(sheet)
+    is_printed = levy.terminal_output().replace("\r", "").contains(hers)
+
+    expect exit_code == if is_printed { 1 } else if quits_by_ctrl_c { 130 } else { 0 }
+    if has_foreign_file { expect after == "someone's notes" }
+    if not events.has(:add_district) {
+      expect after == before and not is_printed
+    } else if is_printed {
+      expect is_shared and after == before and after != hers
+    } else {
+      expect after == hers
+    }
   })
 }
 
