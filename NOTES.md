@@ -44,6 +44,8 @@
 - A save that fails is shown and tried again. If the file was changed elsewhere, it's written over
   only when the clerk presses `w`. If she quits with changes unsaved, the worksheet is printed, and
   the exit code is 1.
+- Quitting after any change looks at the file again. If it has been removed since the last save, it's
+  saved again. If it has been changed elsewhere, it's left alone, and her changes count as unsaved.
 - An export asks before it replaces a file, and never replaces the worksheet, or takes the name of
   one that hasn't been saved yet.
 - A name or a number that doesn't fit the screen ends in an ellipsis. The export has every digit.

@@ -67,14 +67,14 @@ fn save_or_print(edit state: State, file: cli.File) {
   // Quitting never writes over a change that was made elsewhere.
   claim before saving.Saver.save(overwrites: replaces) { not replaces }
 
-  state.saver.save(file.path(), state.app) catch e {
+  state.saver.finish(file.path(), state.app) catch e {
     Console.print(worksheet_json.encode(state.app.table.sheet))
     reason: LogLine = match e {
       saving.ChangedElsewhere(_) => "{file} was changed elsewhere"
       io.Error(problem) => "{problem}"
     }
 
-    fail Failure { message: "the worksheet wasn't saved, so it's printed above: {reason}" }
+    fail Failure { message: "the worksheet isn't saved, so it's printed above: {reason}" }
   }
 }
 

@@ -14,6 +14,7 @@ pub type Saver {
   // The hashes of what the file may hold, if nobody else has changed it. A save that failed may
   // still have been written, so there can be several.
   own_versions: List<[u8; 32]> = [],
+  // This is zero if the file has none of this run's changes.
   saved_revision: Int = 0,
   has_conflict: Bool = false,
 }
@@ -41,13 +42,25 @@ pub fn Saver.save(edit self, path: Path, app: App, overwrites: Bool = false) {
   version = sha256.sha256(contents)
   @own_versions.push_unique(version)
   io.update(path, wait: wait_for_other_save, found => {
-    is_foreign = found is some(bytes) and not @own_versions.has(sha256.sha256(bytes))
-    if is_foreign and not overwrites { fail ChangedElsewhere {} }
+    if found is some(bytes) and not @is_own(bytes) and not overwrites { fail ChangedElsewhere {} }
     copy contents.bytes
   })
 
   self = Saver { own_versions: [version], saved_revision: app.revision }
 }
+
+// Call this at the end, since the file may have been replaced or removed after the last save, and
+// then this run has the only copy of her changes.
+pub fn Saver.finish(edit self, path: Path, app: App) {
+  if @saved_revision > 0 and not @is_intact(path) { @saved_revision = 0 }
+  @save(path, app)
+}
+
+fn Saver.is_intact(self, path: Path) -> Bool {
+  @is_own(io.read(path) catch io.Error { reason: :missing, .. } { return false })
+}
+
+fn Saver.is_own(self, contents: [u8]) -> Bool { @own_versions.has(sha256.sha256(contents)) }
 
 // Call this from the view. After a failure, the clerk is told and the save is tried again.
 pub fn Saver.autosave(edit self, path: Path, edit app: App) {
