@@ -153,6 +153,21 @@ test "a save that fails partway is never taken for someone else's change" with s
   })
 }
 
+test "a save that ends in a panic isn't taken for someone else's change" with scenarios {
+  faults = "task_panic(Disk.sync_yielding, 2), task_panic(Disk.open, 1), task_panic(Disk.open_to_change, 1), order(3437763219)"
+  with_county(() => {
+    levy = open("county.json")
+    simulate(replay: faults, () => {
+      levy.type_text("d")
+      wait(1s)
+    })
+
+    levy.type_text("dq")
+    expect levy.wait_for_exit(10s) == 0
+    expect districts_in("county.json") == ["School"]
+  })
+}
+
 test "of two runs that change a file at once, one saves and the other says that it hasn't"
     with scenarios {
   with_county(() => {
