@@ -68,6 +68,12 @@ pub fn Saver.autosave(edit self, path: Path, edit app: App) {
     not replaces or (old @has_conflict and last ui.is_pressed(key: :char('w')) returned true)
   }
 
+  // A panic puts this record back as it was before the event, but not the file. So a version has to
+  // be known as our own before the event that writes it.
+  if ui.has_changed("revision", "{app.revision}") {
+    @own_versions.push_unique(sha256.sha256(worksheet_json.encode(app.table.sheet)))
+  }
+
   if app.revision == @saved_revision { return }
   is_due = if app.save_problem.is_empty() {
     ui.every("save", save_delay)
