@@ -10,6 +10,10 @@ test "dollars that might be a slip are refused, and never rounded" {
   expect read_usd(each("0.005", "1.000,00", "1000000000000", "9".repeat(40))) is none
 }
 
+test "a point that's typed for a comma, or a comma for a point, isn't read as another amount" {
+  expect read_usd(each("610.000", "1,250.000", "1.500", "0,500")) is none
+}
+
 test "a cap may be zero, but a unit may not" {
   expect read_cap("0") == 0 and read_unit("0") is none
   expect read_cap("1000") == 1000 and read_cap("1000.000001") is none
