@@ -38,3 +38,44 @@ test "what's shown can be typed back in" (amount: Usd, cap: Cap, unit: Unit) {
 test "any text is read or refused" (typed: Text) {
   _ = (read_usd(typed), read_cap(typed), read_unit(typed))
 }
+
+// What's typed before the point, as runs of digits between commas, and what's typed after it.
+data Spelling { groups: Groups, places: Digits? }
+
+type Groups = List<Digits> where 1 <= it.size <= 3
+type Digits = List<Digit> where it.size <= 8
+
+// Zeros are what a reader is likeliest to drop unseen.
+table Digit | text: Str {
+  zero      | "0"
+  seven     | "7"
+}
+
+fn joined(digits: [Digit]) -> Text { digits.map(digit => digit.text).join("") }
+
+fn Spelling.typed(self) -> Text {
+  @groups.map(group => joined(group)).join(",") + (@places.map(rest => ".{joined(rest)}") else "")
+}
+
+// The number that it spells, in units of the last allowed place, or none if it breaks a rule.
+fn Spelling.units(self, max_places: Int, allows_commas: Bool, range: (Int, Int)) -> Int? {
+  first = @groups[0]
+  is_in_thousands =
+    first is [:seven, ..] and first.size <= 3 and @groups[1..].all(group => group.size == 3)
+  if @groups.size > 1 and not (allows_commas and is_in_thousands) { return none }
+
+  whole = @groups.map(group => joined(group)).join("")
+  places = @places.map(rest => joined(rest)) else ""
+  if places.size > max_places or (whole.is_empty() and places.is_empty()) { return none }
+  units = try (whole + places.pad_end(max_places, '0')).to_int()
+  if range.0 <= units <= range.1 { units } else { none }
+}
+
+test "a number is read as what it spells, unless a comma or a place is out of order" (
+  spelling: Spelling,
+) {
+  typed = spelling.typed()
+  expect read_usd(typed)?.units == spelling.units(2, true, (0, 99_999_999_999_999))
+  expect read_cap(typed)?.units == spelling.units(6, false, (0, 1_000_000_000))
+  expect read_unit(typed)?.units == spelling.units(6, false, (1, 1_000_000_000))
+}
