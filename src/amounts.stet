@@ -17,11 +17,12 @@ pub type Rate = i128  // in millionths of a mill
 // Cents of value times a Rate, divided by this, is cents of tax.
 pub const rate_scale = 1_000_000_000
 
+const dollar_places = 2
 const rate_places = 6
 
 // Reads dollars as people type them, such as 1250000 or $1,250,000.00.
 pub fn read_usd(typed: Str) -> Usd? {
-  digits = try plain_number(typed.trim().trim_prefix("$"))
+  digits = try plain_number(typed.trim().trim_prefix("$"), dollar_places)
   Usd.of(try Dollars.read(digits))
 }
 
@@ -32,19 +33,20 @@ pub fn read_unit(typed: Str) -> Unit? { Unit.of(try read_mills(typed)) }
 // A comma in a rate, as in 1,000 or 0,001, is too likely to be meant as a decimal point.
 fn read_mills(typed: Str) -> Mills? {
   if typed.has(',') { return none }
-  Mills.read(try plain_number(typed.trim()))
+  Mills.read(try plain_number(typed.trim(), rate_places))
 }
 
 // Returns the number without its commas. They have to be between thousands, so that a slip such as
-// 12,50 isn't read as 1250.
-fn plain_number(typed: Str) -> Text? {
+// 12,50 isn't read as 1250. Zeros count as places too, so that 610.000 isn't read as $610.
+fn plain_number(typed: Str, max_places: Int) -> Text? {
   digits = typed.replace(",", "")
   if not digits.bytes.all(byte => byte.is_digit() or byte == '.') { return none }
-  if typed.has(',') and typed != digits.with_commas() { return none }
+  if typed.has(',') and (typed != digits.with_commas() or typed.starts_with("0")) { return none }
+  if digits.cut('.') is (_, some(places)) and places.size > max_places { return none }
   if digits.starts_with(".") and digits.size > 1 { "0{digits}" } else { digits }
 }
 
-pub fn plain_dollars(amount: Cents) -> Text { decimal.text(amount, 2) }
+pub fn plain_dollars(amount: Cents) -> Text { decimal.text(amount, dollar_places) }
 
 pub fn dollars(amount: Cents) -> Text { plain_dollars(amount).with_commas() }
 
