@@ -42,7 +42,8 @@ test "any text is read or refused" (typed: Text) {
 // What's typed before the point, as runs of digits between commas, and what's typed after it.
 data Spelling { groups: Groups, places: Digits? }
 
-type Groups = List<Digits> where 1 <= it.size <= 3
+type Groups = List<Group> where 1 <= it.size <= 3
+type Group = three([Digit; 3]) | any_count(Digits)
 type Digits = List<Digit> where it.size <= 8
 
 // Zeros are what a reader is likeliest to drop unseen.
@@ -53,18 +54,26 @@ table Digit | text: Str {
 
 fn joined(digits: [Digit]) -> Text { digits.map(digit => digit.text).join("") }
 
+fn Group.text(self) -> Text {
+  match self {
+    :three(digits) => joined(digits)
+    :any_count(digits) => joined(digits)
+  }
+}
+
 fn Spelling.typed(self) -> Text {
-  @groups.map(group => joined(group)).join(",") + (@places.map(rest => ".{joined(rest)}") else "")
+  @groups.map(group => group.text()).join(",") + (@places.map(rest => ".{joined(rest)}") else "")
 }
 
 // The number that it spells, in units of the last allowed place, or none if it breaks a rule.
 fn Spelling.units(self, max_places: Int, allows_commas: Bool, range: (Int, Int)) -> Int? {
-  first = @groups[0]
+  groups = @groups.map(group => group.text())
+  first = groups[0]
   is_in_thousands =
-    first is [:seven, ..] and first.size <= 3 and @groups[1..].all(group => group.size == 3)
-  if @groups.size > 1 and not (allows_commas and is_in_thousands) { return none }
+    first.starts_with("7") and first.size <= 3 and groups[1..].all(group => group.size == 3)
+  if groups.size > 1 and not (allows_commas and is_in_thousands) { return none }
 
-  whole = @groups.map(group => joined(group)).join("")
+  whole = groups.join("")
   places = @places.map(rest => joined(rest)) else ""
   if places.size > max_places or (whole.is_empty() and places.is_empty()) { return none }
   units = try (whole + places.pad_end(max_places, '0')).to_int()
