@@ -1,9 +1,10 @@
 // These tests run the real main on a simulated machine.
+import file_details
 import unix
 import extra/tui
 import server/scenarios {
-  HostProcess, becomes_true, holds, read_file, remove_file, run_command, set_disk_fault, wait,
-  start_command, write_file,
+  HostProcess, becomes_true, holds, main_host, read_file, remove_file, run_command, set_disk_fault,
+  wait, start_command, write_file,
 }
 import ./counties { named, small_county }
 
@@ -298,5 +299,23 @@ test "an export doesn't take the place of a worksheet that isn't saved yet" with
     levy.type_text("aPort\r75\rxq")
     expect levy.wait_for_exit(5s) == 0
     expect districts_in("new.json") == ["Port"]
+  })
+}
+
+fn link(name: Path, target: Path) {
+  main_host().edit_disk(disk => with Fs, Disk, FileInfo, FileControl = edit disk {
+    file_details.make_symlink(target, name) catch _ { panic("the name is free") }
+  })
+}
+
+test "links don't let an export take the place of a worksheet that isn't saved yet" with scenarios {
+  worksheet = each("new.json", "link", "link-to-link")
+  target = each("new.json", "link", "link-to-link", "other-link")
+  with_county(() => {
+    link("link", "new.json")
+    link("link-to-link", "link")
+    link("other-link", "./new.json")
+    press(open("{worksheet} --export {target}"), "x", "is the worksheet itself")
+    expect read_file("new.json") is none
   })
 }
