@@ -1,4 +1,5 @@
 // The key that exports the rates, and the question that it asks before replacing a file.
+import file_details
 import io
 import extra/term_ui as ui
 import ./app { App }
@@ -35,8 +36,7 @@ fn export_rates(edit app: App, target: Path, worksheet_file: Path, may_replace: 
   }
 
   {
-    // A new worksheet has no file yet, so only the comparison of paths can recognize it.
-    if io.is_same_file(target, worksheet_file) or io.is_within(target, worksheet_file) {
+    if io.is_same_file(target, worksheet_file) or has_same_place(target, worksheet_file) {
       app.notice = "Not exported: {target.display()} is the worksheet itself."
       return
     }
@@ -51,4 +51,9 @@ fn export_rates(edit app: App, target: Path, worksheet_file: Path, may_replace: 
       app.notice = "Not exported: {e}"
     }
   }
+}
+
+// A new worksheet has no file yet, so it can only be recognized by where a save would put it.
+fn has_same_place(target: Path, worksheet_file: Path) -> Bool {
+  io.is_within(file_details.resolve_link(target), file_details.resolve_link(worksheet_file))
 }
