@@ -30,8 +30,9 @@ pub fn load(path: Path) -> (Worksheet, Saver) {
   (worksheet_json.decode(contents), Saver { own_versions: [sha256.sha256(contents)] })
 }
 
-// Saves the worksheet if it has changed since it was last saved.
-pub fn Saver.save(edit self, path: Path, app: App, overwrites: Bool = false) {
+// Saves the worksheet if it has changed since it was last saved. It's private, so that `overwrites`
+// can only come from the two callers below, which claims cover.
+fn Saver.save(edit self, path: Path, app: App, overwrites: Bool = false) {
   // A revision counts as saved only once it has been written.
   claim @saved_revision == if succeeds { app.revision } else { old @saved_revision }
   claim if succeeds and app.revision != old @saved_revision { io.update returned _ }
