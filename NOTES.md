@@ -11,6 +11,15 @@
 - **How is a bill rounded?** The spec only says that its lines add up. The total is the home's value
   times the combined rate, to the nearest cent, with half a cent going up. So a bill at the cap can
   be up to half a cent above the cap's exact share of the home's value.
+- **Should an area with no taxable value be held to the cap?** We take it so, since its value may
+  just not be entered yet. But then a park that two districts share can cut one of them to zero,
+  though no taxpayer would have been over the cap.
+- **Should work that can't be saved go to a second file?** It's only printed at quit. So if the
+  terminal is closed while NOT SAVED is showing, or after the file was replaced, that work is lost.
+  A window also doesn't notice a replaced file until its next change, or until it quits.
+- **Should the export protect a district named like `3-4` or `007`?** Names are written as they are,
+  and a spreadsheet may turn those into a date or a number. A `'` in front would stop that, but Excel
+  shows it.
 
 ## Rules that must always hold
 1. No area's combined rate is above the cap.
@@ -27,8 +36,8 @@
 - A new worksheet has no cap, and a unit of 0.001. A blank cap means none.
 - A cap is from 0 to 1000 and a unit from 0.000001 to 1000, with at most six places. A cap needn't be
   a whole number of units.
-- A request or a value is from $0 to $999,999,999,999.99. A number with too many places, or with a
-  comma that isn't between thousands, is refused and never rounded.
+- A request or a value is from $0 to $999,999,999,999.99. A typed number with too many places, even
+  zeros, or with a comma that isn't between thousands, is refused and never rounded.
 - A new district goes last in the order, so it's the last to be trimmed, and it covers no area.
 - A district with nothing to tax has a rate of zero, and is short by its whole request.
 - What a district raises is rounded down to the cent.
@@ -36,9 +45,9 @@
 - The area that's named for a cut is the district's one with the least room, or in a tie the first.
   That room doesn't count the districts that are earlier in the order, since they give way to it.
 - An area is "at cap" if it has no room for one more unit.
-- An area with no taxable value is still held to the cap.
 - A sample home adds nothing to its area's taxable value.
-- Two districts, or two areas, can't have the same name, ignoring case. Two homes can.
+- Two districts, or two areas, can't have the same name, ignoring case. Two homes can. Any other
+  difference counts, even a second space or a character that can't be seen.
 - An area can't be deleted while a sample home is in it.
 - A file that isn't a valid worksheet is refused and left alone.
 - A save that fails is shown and tried again. If the file was changed elsewhere, it's written over

@@ -75,6 +75,8 @@ right change and row, what a form opens with, and undo and redo are tested, most
 model. So are reading typed numbers, and which spellings count as the same name.
 
 What a save writes, that it happens, noticing a change made elsewhere, and loading are tested. Saving
-is tried with a full or failing disk, a power cut, signals and two runs on one file.
+is tried with a full or failing disk, a power cut, signals, two runs on one file, and a file that's
+replaced or removed while it's open. That an export doesn't take the place of a worksheet that has no
+file yet is tested too.
 
 Overflow, and that a row exists, are checked at run time. The proofs don't rule out a panic.

@@ -32,7 +32,7 @@ pub fn Bill.of(table: LevyTable, home: Home) -> Bill {
     home.value.units * combined_from(0, home.area, table.sheet.districts, table.rates)
   )
 
-  // Nobody pays more than the cap's share of their home's value.
+  // Nobody pays more than the cap's share of their home's value, to the nearest cent.
   claim if table.sheet.cap is some(cap) {
     result.total <= nearest_cent(home.value.units * cap.units)
   }
