@@ -240,7 +240,10 @@ test "whatever becomes of the file, her changes end up in it or are printed" (
           sheet.put_district(none, named("Port {at}"), 1)
         }
         :pause => wait(3s)
-        :press_w => press(levy, "w", "")
+        :press_w => {
+          levy.type_text("w")
+          wait(1s)  // Or it could be read after the next event, and rightly write over that.
+        }
         :replace_file => write_file("county.json", "someone's notes")
         :restore_file => write_file("county.json", original)
         :remove_file => remove_file("county.json")
