@@ -1,25 +1,8 @@
 # Notes
 
 ## Open questions
-- **May two districts share a rank, and be trimmed in proportion?** The spec speaks of one stated
-  order, so there are no ties: a district goes to zero before the next one in its area loses anything.
-- **Does an early district get back a cut that a later cut has made needless?** Trimming the fire
-  district for one area also frees room in its other areas. We give that room back, since otherwise
-  a district would lose revenue with no area at the cap.
-- **Is there one cap for the whole county?** We take it so. Every area has the same cap, and every
-  district counts toward it.
-- **How is a bill rounded?** The spec only says that its lines add up. The total is the home's value
-  times the combined rate, to the nearest cent, with half a cent going up. So a bill at the cap can
-  be up to half a cent above the cap's exact share of the home's value.
-- **Should an area with no taxable value be held to the cap?** We take it so, since its value may
-  just not be entered yet. But then a park that two districts share can cut one of them to zero,
-  though no taxpayer would have been over the cap.
 - **Should work that can't be saved go to a second file?** It's only printed at quit. So if the
   terminal is closed while NOT SAVED is showing, or after the file was replaced, that work is lost.
-  A window also doesn't notice a replaced file until its next change, or until it quits.
-- **Should the export protect a district named like `3-4` or `007`?** Names are written as they are,
-  and a spreadsheet may turn those into a date or a number. A `'` in front would stop that, but Excel
-  shows it.
 
 ## Rules that must always hold
 1. No area's combined rate is above the cap.
@@ -33,6 +16,20 @@
    other areas.
 
 ## Other rules
+The owner has decided these:
+- There are no shared ranks for now. A district goes to zero before the next one in its area loses
+  anything.
+- An early district gets back a cut that has become needless, even if a later one is cut for another
+  area.
+- The county has one cap. Every area has the same one, and every district counts toward it.
+- An area with no taxable value is held to the cap too. If it's the area that's named for a cut, the
+  district's explanation and the export's note add that it has no taxable value.
+- A bill's total rounds to the nearest cent, with half a cent going up, even at the cap. So it can be
+  up to half a cent above the cap's exact share of the home's value.
+- The export writes names such as `3-4` and `007` as they are, though a spreadsheet may convert them.
+- A window needn't notice a replaced file until its next change or its end.
+
+The rest are our own choices:
 - A new worksheet has no cap, and a unit of 0.001. A blank cap means none.
 - A cap is from 0 to 1000 and a unit from 0.000001 to 1000, with at most six places. A cap needn't be
   a whole number of units.
