@@ -31,6 +31,15 @@ pub fn small_county(cap: Cap?) -> Worksheet {
   sheet
 }
 
+// The districts need 8 and 10 mills under a cap of 10, and overlap only in Park.
+pub fn county_with_park(park_value: Usd) -> Worksheet {
+  county(
+    10,
+    [("East", 100_000_000), ("West", 100_000_000), ("Park", park_value)],
+    [("Fire", 800_000, [0, 2]), ("School", 1_000_000, [1, 2])],
+  )
+}
+
 // A generated county. A small one often has ties, and shrinks to an example that's easy to read.
 pub type Sketch = small(SmallSketch) | any_size(seed: u64)
 

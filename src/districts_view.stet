@@ -90,10 +90,12 @@ fn explanation(table: LevyTable, at: Size) -> List<Text> {
     .sorted()
     .filter(area => area != tightest)
     .map(area => table.sheet.areas[area].name.text)
+  forcing = table.sheet.areas[tightest]
+  no_value = if forcing.value == 0 { " That area has no taxable value." } else { "" }
   reach = if others.is_empty() { "" } else { " The cut also reaches {others.join(", ")}." }
   [
     raises,
     "Loses ${dollars(money.lost_to_cap)} to the cap, and ${dollars(money.lost_to_rounding)} to rounding.",
-    "Cut by {cut} to keep {table.sheet.areas[tightest].name.text} within the cap.{reach}",
+    "Cut by {cut} to keep {forcing.name.text} within the cap.{no_value}{reach}",
   ]
 }

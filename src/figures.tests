@@ -141,7 +141,9 @@ fn LevyTable.explanation(self, at: Size) -> List<Text> {
 
   cut = @shown(@needed_rates[at] - @rates[at])
   reach = if areas.size == 1 { "" } else { " The cut also reaches {others.join(", ")}." }
-  sentences + ["Cut by {cut} to keep {@sheet.areas[forcing].name.text} within the cap.{reach}"]
+  var reason = "Cut by {cut} to keep {@sheet.areas[forcing].name.text} within the cap."
+  if @sheet.areas[forcing].value.units == 0 { reason.add(" That area has no taxable value.") }
+  sentences + [reason + reach]
 }
 
 test "the Areas tab has the cap, and every area's combined rate and room" (
@@ -250,6 +252,8 @@ test "the export has every digit of each district's figures" (sketch: Sketch) {
       plain_money(budget.to_cap),
       plain_money(budget.to_rounding),
       match table.forced_by[at] {
+        some(area) if table.sheet.areas[area].value.units == 0 =>
+          "Cut by the cap in {table.sheet.areas[area].name.text}, which has no taxable value"
         some(area) => "Cut by the cap in {table.sheet.areas[area].name.text}"
         none => if budget.base == 0 { "No taxable value" } else { "" }
       },

@@ -46,7 +46,9 @@ pub fn encode(table: LevyTable) -> Text {
 
 fn note(table: LevyTable, district: Size) -> Text {
   if table.forced_by[district] is some(area) {
-    return "Cut by the cap in {table.sheet.areas[area].name.text}"
+    forcing = table.sheet.areas[area]
+    no_value = if forcing.value == 0 { ", which has no taxable value" } else { "" }
+    return "Cut by the cap in {forcing.name.text}{no_value}"
   }
 
   if table.bases[district] == 0 { "No taxable value" } else { "" }

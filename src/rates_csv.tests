@@ -1,4 +1,4 @@
-import ./counties { county, named, small_county }
+import ./counties { county, county_with_park, named, small_county }
 
 test "the export has each district's rate and shortfall" {
   var sheet = small_county(16)
@@ -13,6 +13,14 @@ test "the export has each district's rate and shortfall" {
     "4,Port,0.00,75.00,0.000,0.000,0.00,75.00,0.00,0.00,No taxable value",
     "",
   ]
+}
+
+fn notes(table: LevyTable) -> List<Text> { csv.rows(encode(table), ',')[1..].map(row => row[10]) }
+
+test "the note says if the area that forced a cut has no taxable value" {
+  expect notes(LevyTable.of(county_with_park(0)))
+    == ["Cut by the cap in Park, which has no taxable value", ""]
+  expect notes(LevyTable.of(county_with_park(each(0.01, 1)))) == ["Cut by the cap in Park", ""]
 }
 
 test "a name can't break its row or run as a formula" {

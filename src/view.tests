@@ -1,5 +1,5 @@
 import ./clerks { Clerk, clear, down, escape }
-import ./counties { county, small_county }
+import ./counties { county, county_with_park, small_county }
 
 test "the table shows each district's rate, its shortfall and the cause" {
   var clerk = Clerk(small_county(16))
@@ -21,6 +21,17 @@ test "a cut is explained by the area that forced it, and the others that it reac
   expect screen.has("Loses $4,000.00 to the cap, and $0.00 to rounding.")
   expect screen.has("Cut by 1.000 to keep Village within the cap. The cut also reaches Farms.")
   expect clerk.press(down).has("Loses nothing to the cap, and $0.00 to rounding.")
+}
+
+test "a cut that's forced by an area with no taxable value says so" {
+  var clerk = Clerk(county_with_park(0))
+  screen = clerk.press("")
+  expect screen[3..5]
+    == ["1 Fire 800,000.00 8.000 0.000 800,000.00 CAP", "2 School 1,000,000.00 10.000 10.000 0.00"]
+  expect shows(screen, "Cut by 8.000 to keep Park within the cap. That area has no taxable value.")
+
+  clerk = Clerk(county_with_park(1))
+  expect clerk.press("").has("Cut by 7.998 to keep Park within the cap. The cut also reaches East.")
 }
 
 test "a shortfall that isn't the cap's doing has its own cause" {
