@@ -100,6 +100,24 @@ test "a form with a mistake stays open at the field to correct" {
   expect shows(clerk.press(" 2\r\r"), "4 fire 2 12,500.00")
 }
 
+test "a name that only looks like one in use, or like a blank, is refused as that one is" {
+  (typed, message) = each(
+    ("Valley  Fire", "The name Valley Fire is already in use."),
+    ("Valley\u{a0}Fire", "The name Valley Fire is already in use."),
+    ("Library\u{200b}", "The name Library is already in use."),
+    ("\u{200b}", "Enter a name"),
+    ("", "Enter a name"),
+  )
+  var clerk = Clerk(county(none, [], [("Library", 1, []), ("Valley Fire", 1, [])]))
+  expect shows(clerk.press("a{typed}\r1\r"), message) and clerk.app.revision == 0
+}
+
+test "a name that's typed with two spaces is entered with one" {
+  var clerk = Clerk(Worksheet.new())
+  _ = clerk.press("aPort  of Ashford\r1\r")
+  expect clerk.app.table.sheet.districts[0].name.text == "Port of Ashford"
+}
+
 test "a form that's canceled, refused or accepted as it is changes nothing" {
   var clerk = Clerk(small_county(16))
   _ = clerk.press(each("1", "2", "3"))

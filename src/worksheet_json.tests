@@ -1,4 +1,4 @@
-import ./counties { Sketch, small_county }
+import ./counties { Sketch, named, small_county }
 
 const example: [u8] = embed "../examples/cedar-county.json"
 
@@ -45,4 +45,11 @@ test "a damaged file is read or refused" (position: u16, byte: u8) {
   var contents = copy example
   contents[Int(position) % contents.size] = byte
   _ = decode(contents) catch _ { return }
+}
+
+test "names in a file are read as they are, even ones that look the same" {
+  names: List<Text> = ["Fire", "Fire\u{200b}", "\u{200b}", "Valley  Fire", "Valley\u{a0}Fire"]
+  var sheet = Worksheet.new()
+  for name in names { sheet.put_district(none, named(name), 1) }
+  expect decode(encode(sheet)).districts.map(district => district.name.text) == names
 }
