@@ -43,8 +43,9 @@ The rest are our own choices:
   That room doesn't count the districts that are earlier in the order, since they give way to it.
 - An area is "at cap" if it has no room for one more unit.
 - A sample home adds nothing to its area's taxable value.
-- Two districts, or two areas, can't have the same name, ignoring case. Two homes can. Any other
-  difference counts, even a second space or a character that can't be seen.
+- Two districts, or two areas, can't have the same name, ignoring case. Two homes can.
+- A form tidies its name even if she didn't retype it. So a row whose name in the file is untidy gets
+  the tidy one when it's edited, and has to be given another if that's blank or taken.
 - An area can't be deleted while a sample home is in it.
 - A file that isn't a valid worksheet is refused and left alone.
 - A save that fails is shown and tried again. If the file was changed elsewhere, it's written over

@@ -27,6 +27,12 @@ saved as you make it, as JSON. Use a terminal of at least 80 by 24.
 
 "Needed" is the rate that a district would have with no cap.
 
+A name that's accepted from a form is tidied first. U+200B, U+2060, U+FEFF and U+00AD are dropped,
+each run of spaces or no-break spaces (U+00A0) becomes one space, and the ends are trimmed. Apart from
+case, and how an accent was typed, any other difference still counts. So two names can look the same
+if one has another kind of space or invisible character, or a letter from another alphabet. The names
+in a file are read as they are, so a tidy name can also look like an untidy one that's already there.
+
 ## What's proved
 
 For any worksheet:
@@ -72,7 +78,7 @@ of a county of 1,500 districts and 5,000 areas with exact fractions.
 
 The proofs of a change start from the row and the values that it's given. That the keys choose the
 right change and row, what a form opens with, and undo and redo are tested, mostly against a plain
-model. So are reading typed numbers, and which spellings count as the same name.
+model. So are reading typed numbers, tidying names, and which spellings count as the same name.
 
 What a save writes, that it happens, noticing a change made elsewhere, and loading are tested. Saving
 is tried with a full or failing disk, a power cut, signals, two runs on one file, and a file that's

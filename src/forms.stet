@@ -77,7 +77,7 @@ pub fn Form.entered_in(self, take sheet: Worksheet) -> Worksheet {
 }
 
 fn Form.name(self) -> Name {
-  Name.read(@fields[0])
+  Name.read(names.tidy(@fields[0]))
     else fail BadField { field: 0, message: "Enter a name, with no control characters." }
 }
 
