@@ -14,6 +14,13 @@ fn with_county(scene: fn()) {
   scenarios.run(main, autostart: false, files: [("county.json", saved.bytes)], scene)
 }
 
+const cedar: [u8] = embed "../examples/cedar-county.json"
+
+// The same, with the example in cedar.json.
+fn with_cedar(scene: fn()) {
+  scenarios.run(main, autostart: false, files: [("cedar.json", cedar)], scene)
+}
+
 fn screen(levy: HostProcess) -> Text {
   var pane = tui.Pane.new(80, 24, 0)
   _ = pane.push(levy.terminal_output().bytes)
@@ -218,6 +225,26 @@ test "quitting prints the worksheet if another run has written over its saved ch
     first.type_text("q")
     expect first.wait_for_exit(5s) == 1 and first.terminal_output().contains(`"name": "Port"`)
     expect districts_in("county.json") == ["Fire", "Town", "School", "Park"]
+  })
+}
+
+test "closing the terminal keeps a copy of changes that another run has written over"
+    with scenarios {
+  with_cedar(() => {
+    (first, second) = (open("cedar.json"), open("cedar.json"))
+    first.type_text("aPort\r50,000\r")
+    expect becomes_true(2s, () => districts_in("cedar.json").has("Port"))
+    press(second, "]", "Press w to write over it")
+    second.type_text("wq")
+    expect second.wait_for_exit(5s) == 0
+    first.signal(:hup)
+    expect first.wait_for_exit(5s) == 129
+
+    saved = districts_in("cedar.json")
+    expect saved[0] == "Valley Fire" and not saved.has("Port")
+    kept = districts_in("cedar.json.unsaved-1")
+    expect kept.size == 8 and kept[0] == "Library" and kept[7] == "Port"
+    expect screen(open("cedar.json.unsaved-1")).contains("8 Port")
   })
 }
 
