@@ -252,9 +252,29 @@ test "closing the terminal keeps a copy of changes that another run has written 
 type Event = add_district | pause | press_w | replace_file | restore_file | remove_file
 type Events = List<Event> where it.size <= 6
 
-test "whatever becomes of the file, her changes end up in it or are printed" (
+// The ways that a run can end, and its exit code if her changes are saved and if they aren't.
+table Stop  | saved_code: Int | unsaved_code: Int {
+  q         | 0               | 1
+  ctrl_c    | 130             | 1
+  input_end | 130             | 1
+  hangup    | 129             | 129
+  sigterm   | 143             | 143
+}
+
+fn stop(levy: HostProcess, how: Stop) {
+  match how {
+    :q => levy.type_text("q")
+    :ctrl_c => levy.type_text("\x03")
+    :input_end => levy.close_input()
+    :hangup => levy.signal(:hup)
+    :sigterm => levy.signal(:term)
+  }
+}
+
+test "however a run ends, her changes are in the file, or else in a copy, or else printed" (
   events: Events,
-  quits_by_ctrl_c: Bool,
+  how: Stop,
+  is_disk_full: Bool,
 ) with scenarios {
   with_county(() => {
     original = read_file("county.json") else panic("the county is there")
@@ -283,18 +303,25 @@ test "whatever becomes of the file, her changes end up in it or are printed" (
     }
 
     before = read_file("county.json")
-    levy.type_text(if quits_by_ctrl_c { "\x03" } else { "q" })
+    if is_disk_full { set_disk_fault(:full, optional: true) }
+    stop(levy, how)
     exit_code = levy.wait_for_exit(10s)
     after = read_file("county.json")
+    kept = read_file("county.json.unsaved-1")
     hers = worksheet_json.encode(sheet)
-    is_printed = levy.terminal_output().replace("\r", "").contains(hers)
+    output = levy.terminal_output().replace("\r", "")
+    is_printed = output.contains(hers)
 
-    expect exit_code == if is_printed { 1 } else if quits_by_ctrl_c { 130 } else { 0 }
+    expect exit_code
+      == if is_printed or kept is not none { how.unsaved_code } else { how.saved_code }
+    expect output.contains("county.json.unsaved-1") == (kept is not none)
     if has_foreign_file { expect after == "someone's notes" }
     if not events.has(:add_district) {
-      expect after == before and not is_printed
+      expect after == before and kept is none and not is_printed
     } else if is_printed {
-      expect is_shared and after == before and after != hers
+      expect is_disk_full and after == before and after != hers and kept is none
+    } else if kept is not none {
+      expect is_shared and after == before and after != hers and kept == hers
     } else {
       expect after == hers
     }
