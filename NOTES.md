@@ -1,8 +1,7 @@
 # Notes
 
 ## Open questions
-- **Should work that can't be saved go to a second file?** It's only printed at quit. So if the
-  terminal is closed while NOT SAVED is showing, or after the file was replaced, that work is lost.
+None.
 
 ## Rules that must always hold
 1. No area's combined rate is above the cap.
@@ -14,6 +13,9 @@
 7. Nothing that I've entered is lost or overwritten without my being told.
 8. A change alters only what it's about. Deleting an area moves no home, and leaves each district its
    other areas.
+9. However a run ends, short of being killed outright, my changes are in the worksheet or in a copy
+   that I'm told of, or are printed if neither can be written.
+10. Keeping a copy never alters a file that's already there.
 
 ## Other rules
 The owner has decided these:
@@ -49,9 +51,13 @@ The rest are our own choices:
 - An area can't be deleted while a sample home is in it.
 - A file that isn't a valid worksheet is refused and left alone.
 - A save that fails is shown and tried again. If the file was changed elsewhere, it's written over
-  only when the clerk presses `w`. If she quits with changes unsaved, the worksheet is printed, and
-  the exit code is 1.
-- Quitting after any change looks at the file again. If it has been removed since the last save, it's
+  only when the clerk presses `w`.
+- A run that ends with changes unsaved exits with 1, even if it keeps a copy. After a signal, it ends
+  by that signal.
+- A copy's number follows the highest among the names that end in just digits, even a link's or a
+  folder's. If the folder can't be listed, it's the first that's free. A worksheet that's named by a
+  link has its copies beside that link.
+- Ending a run after any change looks at the file again. If it has been removed since the last save, it's
   saved again. If it has been changed elsewhere, it's left alone, and her changes count as unsaved.
 - An export asks before it replaces a file, and never replaces the worksheet, or takes the name of
   one that hasn't been saved yet.

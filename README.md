@@ -27,6 +27,12 @@ saved as you make it, as JSON. Use a terminal of at least 80 by 24.
 
 "Needed" is the rate that a district would have with no cap.
 
+If a run ends with changes that can't be saved, as when another window has written over the file,
+your version goes in a new file beside it, such as `cedar.json.unsaved-1`. That holds for `q`, Ctrl-C,
+a closed or failed terminal and SIGTERM. The closing message names the copy, which is a whole worksheet
+and opens like any other. The program never deletes one. If no copy can be written either, the
+worksheet is printed.
+
 A name that's accepted from a form is tidied first. U+200B, U+2060, U+FEFF and U+00AD are dropped,
 each run of spaces or no-break spaces (U+00A0) becomes one space, and the ends are trimmed. Apart from
 case, and how an accent was typed, any other difference still counts. So two names can look the same
@@ -65,9 +71,11 @@ For any change to one:
   share a name.
 - Every change, undo and redo marks the worksheet as needing a save, and a save clears that mark only
   once its write has succeeded.
-- Only a save or an export writes to a file. An export replaces a file only after `y`, and after
-  checking that it isn't the worksheet. A save is told to write over a change that was made elsewhere
-  only after `w`.
+- Only a save, a copy or an export writes to a file. An export replaces a file only after `y`, and
+  after checking that it isn't the worksheet. A save is told to write over a change that was made
+  elsewhere only after `w`. A copy is only written by the call that refuses a name that's taken.
+- If the last save of a run fails, a copy is written, and the worksheet is printed just when that fails
+  too.
 
 ## What's only tested
 

@@ -2,4 +2,6 @@ stet 55 sha384:26ddffcae810c9e652173bd82c143449b901fbec22662ef3d37be99e9c436ea6b
 
 // All that this program may access. If its code needs more, stet check says what to add.
 limits src/main.stet
-  may edit args, levy-rates.csv
+  // A copy of unsaved work goes beside the worksheet, which can be in any folder, and a limit can't
+  // name an argument's folder. A claim in src/main.stet lists the functions that may write.
+  may edit anything

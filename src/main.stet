@@ -8,6 +8,7 @@ import system
 import terminal
 import extra/term_ui as ui
 import ./app { App }
+import ./copies
 import ./exporting
 import ./saving { Saver }
 import ./view
@@ -25,8 +26,8 @@ fn Options.export_path(self) -> Path {
   if @export_to is some(file) { file.path() } else { "levy-rates.csv" }
 }
 
-// Only a save or an export writes to a file.
-claim never uses files except [files.read, saving.Saver.save, exporting.export_rates]
+// Only a save, a copy or an export writes to a file.
+claim never uses files except [files.read, saving.Saver.save, copies.keep, exporting.export_rates]
 
 // How long the program has to finish after a signal such as SIGTERM.
 const time_to_stop = 5s
@@ -63,29 +64,44 @@ fn run_on_screen(edit state: State, options: Options) -> ui.Ending {
   ending
 }
 
-fn save_or_print(edit state: State, file: cli.File) {
+fn save_or_keep(edit state: State, file: cli.File) {
   // Quitting never writes over a change that was made elsewhere.
   claim before saving.Saver.save(overwrites: replaces) { not replaces }
 
+  // Changes that aren't saved go in a copy, and are printed just if that fails too.
+  claim succeeds == (saving.Saver.finish returned _)
+  claim if fails { copies.keep returned _ or Console.print called }
+  claim before copies.keep { saving.Saver.finish failed }
+  claim before Console.print { copies.keep failed }
+
   state.saver.finish(file.path(), state.app) catch e {
-    Console.print(worksheet_json.encode(state.app.table.sheet))
     reason: LogLine = match e {
       saving.ChangedElsewhere(_) => "{file} was changed elsewhere"
       io.Error(problem) => "{problem}"
     }
 
-    fail Failure { message: "the worksheet isn't saved, so it's printed above: {reason}" }
+    contents = worksheet_json.encode(state.app.table.sheet)
+    kept = copies.keep(file.setting(), contents) catch problem {
+      Console.print(contents)
+      fail Failure {
+        message: "the worksheet isn't saved, so it's printed above: {reason}. No copy could be kept either: {problem.reason}",
+      }
+    }
+
+    fail Failure {
+      message: "the worksheet isn't saved, so your version is kept in {kept}: {reason}",
+    }
   }
 }
 
 fn run(options: Options) -> ui.Ending {
   var state = open_worksheet(options.file)
   ending = run_on_screen(edit state, options) catch e {
-    save_or_print(edit state, options.file)
+    save_or_keep(edit state, options.file)
     fail Failure { message: "can't use the terminal: {e}" }
   }
 
-  save_or_print(edit state, options.file)
+  save_or_keep(edit state, options.file)
   ending
 }
 

@@ -127,6 +127,7 @@ test "a full disk is shown until the save goes through" with scenarios {
     levy = open("county.json")
     set_disk_fault(:full)
     press(levy, "d", "NOT SAVED")
+    expect screen(levy).contains("Press q to quit")
     expect districts_in("county.json") == ["Fire", "Town", "School"]
     set_disk_fault(:ok)
     expect becomes_true(5s, () => not screen(levy).contains("NOT SAVED"))
@@ -193,7 +194,7 @@ test "of two runs that change a file at once, one saves and the other says that 
     winner.type_text("q")
     loser.type_text("q")
     expect winner.wait_for_exit(5s) == 0 and loser.wait_for_exit(5s) == 1
-    expect loser.terminal_output().contains(`"name": "` + unsaved)
+    expect districts_in("county.json.unsaved-1") == ["Fire", "Town", "School", unsaved]
     expect saved.size == 4 and districts_in("county.json") == saved
   })
 }
@@ -203,6 +204,7 @@ test "a file that was changed elsewhere is written over only at w" with scenario
     levy = open("county.json")
     write_file("county.json", "someone's notes")
     press(levy, "wd", "Press w to write over it")
+    expect screen(levy).contains("keep this version in a copy")
     press(levy, "aWwwow", "Wwwow")  // A w that's typed in a form is only a letter.
     levy.type_text("\x1b")
     wait(10s)
@@ -213,8 +215,7 @@ test "a file that was changed elsewhere is written over only at w" with scenario
   })
 }
 
-test "quitting prints the worksheet if another run has written over its saved changes"
-    with scenarios {
+test "quitting keeps a copy if another run has written over its saved changes" with scenarios {
   with_county(() => {
     (first, second) = (open("county.json"), open("county.json"))
     first.type_text("aPort\r1\r")
@@ -223,7 +224,8 @@ test "quitting prints the worksheet if another run has written over its saved ch
     second.type_text("wq")
     expect second.wait_for_exit(5s) == 0
     first.type_text("q")
-    expect first.wait_for_exit(5s) == 1 and first.terminal_output().contains(`"name": "Port"`)
+    expect first.wait_for_exit(5s) == 1
+    expect districts_in("county.json.unsaved-1") == ["Fire", "Town", "School", "Port"]
     expect districts_in("county.json") == ["Fire", "Town", "School", "Park"]
   })
 }
@@ -245,6 +247,81 @@ test "closing the terminal keeps a copy of changes that another run has written 
     kept = districts_in("cedar.json.unsaved-1")
     expect kept.size == 8 and kept[0] == "Library" and kept[7] == "Port"
     expect screen(open("cedar.json.unsaved-1")).contains("8 Port")
+  })
+}
+
+fn all_files() -> List<Text> { main_host().edit_disk(disk => disk.files.keys().sorted()) }
+
+fn set_mode(path: Path, mode: Int) {
+  main_host().edit_disk(disk => with Fs, Disk, FileInfo, FileControl = edit disk {
+    file_details.chmod(path, mode) catch _ { panic("it's there") }
+  })
+}
+
+test "the closing message names the copy, which comes after those that are there" with scenarios {
+  with_cedar(() => {
+    write_file("cedar.json.unsaved-2", "an earlier copy")
+    levy = open("cedar.json")
+    levy.type_text("]")
+    expect becomes_true(2s, () => districts_in("cedar.json")[0] == "Valley Fire")
+    edited = (read_file("cedar.json") else "").replace("22.500000", "25")
+    write_file("cedar.json", edited)
+    levy.type_text("q")
+    expect levy.wait_for_exit(5s) == 1
+
+    output = levy.terminal_output()
+    expect output.contains("cedar.json.unsaved-3") and not output.contains(`"districts"`)
+    expect districts_in("cedar.json.unsaved-3")[0] == "Valley Fire"
+    expect holds(read_file("cedar.json.unsaved-3"), `"cap": 22.500000`)
+    expect read_file("cedar.json") == edited
+    expect read_file("cedar.json.unsaved-2") == "an earlier copy"
+  })
+}
+
+test "if the folder can't be written, the worksheet is printed and no part of a copy is left"
+    with scenarios {
+  with_cedar(() => {
+    set_mode(".", 0o555)
+    levy = open("cedar.json")
+    levy.type_text("]q")
+    expect levy.wait_for_exit(10s) == 1
+
+    var sheet = worksheet_json.decode(cedar)
+    sheet.swap_districts(0, 1)
+    expect levy.terminal_output().replace("\r", "").contains(worksheet_json.encode(sheet))
+    expect all_files() == ["cedar.json"]
+  })
+}
+
+test "there's no copy if the last change can be saved, or if nothing was changed" with scenarios {
+  with_cedar(() => {
+    (changed, unchanged) = (open("cedar.json"), open("cedar.json"))
+    press(changed, "]", "1 Valley Fire")
+    changed.signal(:hup)
+    expect changed.wait_for_exit(5s) == 129 and districts_in("cedar.json")[0] == "Valley Fire"
+    unchanged.signal(:hup)
+    expect unchanged.wait_for_exit(5s) == 129 and all_files() == ["cedar.json"]
+  })
+}
+
+test "windows that end at once each keep a copy of their own" with scenarios {
+  with_county(() => {
+    names = ["Port", "Park", "Pier"]
+    runs = names.map(_ => open("county.json"))
+    write_file("county.json", "someone's notes")
+    for at, levy in runs { press(levy, "a{names[at]}\r1\r", "changed elsewhere") }
+    simulate(only: [], () => {
+      for levy in runs { levy.type_text("q") }
+      for levy in runs { expect levy.wait_for_exit(1m) == 1 }
+    })
+
+    for number in 1..=3 {
+      name = "county.json.unsaved-{number}"
+      teller = runs.find_where(levy => levy.terminal_output().contains(name))
+      expect teller is some(at) and districts_in(name) == ["Fire", "Town", "School", names[at]]
+    }
+
+    expect all_files().size == 4 and read_file("county.json") == "someone's notes"
   })
 }
 

@@ -89,8 +89,8 @@ pub fn Saver.autosave(edit self, path: Path, edit app: App) {
   @save(path, app, overwrites) catch e {
     @has_conflict = e is ChangedElsewhere(_)
     app.save_problem = match e {
-      ChangedElsewhere(_) => "NOT SAVED: the file was changed elsewhere. Press w to write over it, or q to keep it and print this version."
-      io.Error(problem) => "NOT SAVED, still trying: {problem}"
+      ChangedElsewhere(_) => "NOT SAVED: the file was changed elsewhere. Press w to write over it, or q to leave it alone, keep this version in a copy beside it and quit."
+      io.Error(problem) => "NOT SAVED, still trying: {problem}. Press q to quit and keep this version in a copy, or print it if that fails too."
     }
   }
 }

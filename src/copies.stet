@@ -1,0 +1,45 @@
+// The copies that keep changes which couldn't be saved. They're beside the worksheet, and are named
+// FILE.unsaved-1, FILE.unsaved-2 and so on.
+import big { Nat }
+import io
+import system { Setting }
+
+// Anyone can name a file, so the number may be of any size.
+data NumberedName { name: Text, number: Nat }
+
+// Writes a new copy, and returns its path.
+pub fn keep(file: Setting, contents: [u8]) -> Path {
+  // It only ever asks for a name that's free, which a link's isn't.
+  claim never uses files except [files.read, io.save_new]
+  claim if succeeds { io.save_new(result, contents) returned _ }
+
+  // A folder that can't be listed may still take a new file.
+  taken = numbered_names(file) catch _ { List<NumberedName>() }
+  var number = taken.last()?.number else Nat.zero()
+  loop {
+    number = number.add(Nat.from_u64(1))
+    name = prefix(file) + number.decimal()
+    path: Path = "{file.parent_folder()}/{name}"
+
+    // Another window may have taken the name since the folder was listed.
+    io.save_new(path, contents) catch io.Error { reason: :exists, .. } { continue }
+    return path
+  }
+}
+
+// Returns whatever is named like a copy, with the highest number last.
+fn numbered_names(file: Setting) -> List<NumberedName> {
+  start = prefix(file)
+  var found = io.list_names("{file.parent_folder()}").filter_map(name => {
+    NumberedName { name, number: try Nat.parse_decimal(try name.strip_prefix(start)) }
+  })
+
+  found.sort_with((first, second) => first.number.compare(second.number) < 0)
+  found
+}
+
+// Returns a copy's name, up to its number. Only a folder, such as `..`, can have no name.
+fn prefix(file: Setting) -> Text {
+  path: Path = "{file}"
+  "{path.name()?.text() else ""}.unsaved-"
+}
