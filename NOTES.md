@@ -57,6 +57,8 @@ The rest are our own choices:
 - A copy's number follows the highest among the names that end in just digits, even a link's or a
   folder's. If the folder can't be listed, it's the first that's free. A worksheet that's named by a
   link has its copies beside that link.
+- The notice of copies stays until the first key, and counts only plain files. It's given even if the
+  worksheet is missing or is refused. If the folder can't be listed, it says that instead.
 - Ending a run after any change looks at the file again. If it has been removed since the last save, it's
   saved again. If it has been changed elsewhere, it's left alone, and her changes count as unsaved.
 - An export asks before it replaces a file, and never replaces the worksheet, or takes the name of

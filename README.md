@@ -30,8 +30,8 @@ saved as you make it, as JSON. Use a terminal of at least 80 by 24.
 If a run ends with changes that can't be saved, as when another window has written over the file,
 your version goes in a new file beside it, such as `cedar.json.unsaved-1`. That holds for `q`, Ctrl-C,
 a closed or failed terminal and SIGTERM. The closing message names the copy, which is a whole worksheet
-and opens like any other. The program never deletes one. If no copy can be written either, the
-worksheet is printed.
+and opens like any other. The program never deletes one, and until you do, opening the worksheet shows
+a notice that names the latest. If no copy can be written either, the worksheet is printed.
 
 A name that's accepted from a form is tidied first. U+200B, U+2060, U+FEFF and U+00AD are dropped,
 each run of spaces or no-break spaces (U+00A0) becomes one space, and the ends are trimmed. Apart from

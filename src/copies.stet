@@ -18,13 +18,33 @@ pub fn keep(file: Setting, contents: [u8]) -> Path {
   var number = taken.last()?.number else Nat.zero()
   loop {
     number = number.add(Nat.from_u64(1))
-    name = prefix(file) + number.decimal()
-    path: Path = "{file.parent_folder()}/{name}"
+    path = beside(file, prefix(file) + number.decimal())
 
     // Another window may have taken the name since the folder was listed.
     io.save_new(path, contents) catch io.Error { reason: :exists, .. } { continue }
     return path
   }
+}
+
+// What the clerk is told when she opens the worksheet. It's empty if there are no copies.
+pub fn notice(file: Setting) -> Text {
+  found = copy_names(file) catch e {
+    return if e.reason is :missing { "" } else { "Can't look for copies of unsaved work: {e}" }
+  }
+
+  match found {
+    [] => ""
+    [only] => "Unsaved work was kept beside this file, in {only}"
+    [.., latest] =>
+      "There are {found.size} copies of unsaved work beside this file. The latest is {latest}"
+  }
+}
+
+// A link or a folder takes up a number, but isn't a copy.
+fn copy_names(file: Setting) -> List<Text> {
+  numbered_names(file)
+    .map(found => found.name)
+    .filter(name => io.stat_no_follow(beside(file, name))?.kind == :file)
 }
 
 // Returns whatever is named like a copy, with the highest number last.
@@ -43,3 +63,5 @@ fn prefix(file: Setting) -> Text {
   path: Path = "{file}"
   "{path.name()?.text() else ""}.unsaved-"
 }
+
+fn beside(file: Setting, name: Str) -> Path { "{file.parent_folder()}/{name}" }

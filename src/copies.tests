@@ -50,6 +50,33 @@ test "a copy takes the number after the highest, and alters nothing that's there
   expect Fs.files == expected
 }
 
+test "the notice names the highest-numbered copy, and counts them if there are several" (
+  neighbors: List<(Neighbor, Kind)>,
+) {
+  made = fill_folder(neighbors)
+  copies =
+    Neighbor.all.filter(neighbor => neighbor.number is not none and made.has((neighbor, :file)))
+  text = notice("levies/county.json")
+  highest = copies.max_by(neighbor => neighbor.number else 0) else {
+    expect text == ""
+    return
+  }
+
+  expect text.ends_with(" {highest.file_name}")
+  expect if copies.size == 1 {
+    not text.contains("copies")
+  } else {
+    text.contains(" {copies.size} copies")
+  }
+}
+
+test "a folder that's missing has no copies, but one that can't be listed may" {
+  expect notice("levies/county.json") == ""
+  _ = fill_folder([])
+  file_details.chmod("levies", 0o333)
+  expect notice("levies/county.json").starts_with("Can't look for copies")
+}
+
 test "copies that are kept at once take a number each" {
   paths = simulate(only: [], () => tasks.map_index(3, at => keep("county.json", "version {at}")))
   for at, path in paths { expect io.read_text(path) == "version {at}" }

@@ -37,6 +37,7 @@ type State { app: App, saver: Saver }
 type Failure { message: LogLine }
 
 fn open_worksheet(file: cli.File) -> State {
+  notice = copies.notice(file.setting())
   (sheet, saver) = saving.load(file.path()) catch e {
     message: LogLine = match e {
       io.Error(problem) => "can't read {problem}"
@@ -44,10 +45,14 @@ fn open_worksheet(file: cli.File) -> State {
         "{file} isn't a valid worksheet: {system.unquoted_line(invalid.reason)}"
     }
 
+    // If the terminal was closed when a copy was kept, she hasn't heard of it yet.
+    if not notice.is_empty() { Log.line("levy: {system.unquoted_line(notice)}") }
     fail Failure { message }
   }
 
-  State { app: App.new(sheet), saver }
+  var app = App.new(sheet)
+  app.notice = notice
+  State { app, saver }
 }
 
 fn run_on_screen(edit state: State, options: Options) -> ui.Ending {

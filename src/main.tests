@@ -247,6 +247,7 @@ test "closing the terminal keeps a copy of changes that another run has written 
     kept = districts_in("cedar.json.unsaved-1")
     expect kept.size == 8 and kept[0] == "Library" and kept[7] == "Port"
     expect screen(open("cedar.json.unsaved-1")).contains("8 Port")
+    expect screen(open("cedar.json")).contains("kept beside this file, in cedar.json.unsaved-1")
   })
 }
 
@@ -275,6 +276,22 @@ test "the closing message names the copy, which comes after those that are there
     expect holds(read_file("cedar.json.unsaved-3"), `"cap": 22.500000`)
     expect read_file("cedar.json") == edited
     expect read_file("cedar.json.unsaved-2") == "an earlier copy"
+
+    reopened = screen(open("cedar.json"))
+    expect reopened.contains("There are 2 copies") and reopened.contains("cedar.json.unsaved-3")
+  })
+}
+
+test "a copy is named even if the worksheet is gone, or can't be opened" with scenarios {
+  with_county(() => {
+    expect not screen(open("county.json")).contains("saved")
+    write_file("county.json.unsaved-1", "hers")
+    write_file("county.json", "someone's notes")
+    outcome = run_command("county.json")
+    expect outcome.exit_code == 1 and outcome.stderr.contains("isn't a valid worksheet")
+    expect outcome.stderr.contains("county.json.unsaved-1")
+    remove_file("county.json")
+    expect screen(open("county.json")).contains("county.json.unsaved-1")
   })
 }
 
