@@ -1,0 +1,41 @@
+#!/usr/bin/env python3
+"""Ends runs that have unsaved changes, on real terminals and under the program's real limits."""
+import json
+import os
+import pathlib
+import shutil
+import signal
+
+from on_terminal import Window
+
+EXAMPLE = pathlib.Path(__file__).resolve().parent.parent / "examples/cedar-county.json"
+
+# The worksheets are outside the working folder, where narrower limits would deny a copy.
+LEVIES = pathlib.Path("levies").resolve()
+LEVIES.mkdir()
+os.mkdir("elsewhere")
+os.chdir("elsewhere")
+
+
+def with_unsaved_change(name):
+    shutil.copy(EXAMPLE, LEVIES / name)
+    window = Window([LEVIES / name])
+    (LEVIES / name).write_text(EXAMPLE.read_text().replace("22.5", "25"))
+    window.type("]")
+    window.wait_for("SAVED")
+    return window
+
+
+def check_copy(name):
+    assert sorted(path.name for path in LEVIES.glob(f"*{name}*")) == [name, f"{name}.unsaved-1"]
+    kept = json.loads((LEVIES / f"{name}.unsaved-1").read_text())
+    assert kept["cap"] == 22.5 and kept["districts"][0]["name"] == "Valley Fire"
+    assert json.loads((LEVIES / name).read_text())["cap"] == 25
+
+
+with with_unsaved_change("closed.json") as window:
+    window.close()
+    assert window.program.wait(60) == -signal.SIGHUP
+check_copy("closed.json")
+with Window([LEVIES / "closed.json"]) as window:
+    window.wait_for("closed.json.unsaved-1")
