@@ -342,6 +342,20 @@ test "windows that end at once each keep a copy of their own" with scenarios {
   })
 }
 
+test "a second Ctrl-C doesn't stop the copy from being kept" with scenarios {
+  with_county(() => {
+    levy = open("county.json")
+    write_file("county.json", "someone's notes")
+    press(levy, "d", "NOT SAVED")
+    set_disk_fault(:slow(1s))
+    levy.type_text("\x03")
+    wait(300ms)
+    levy.signal(:int)  // The screen has closed, so the terminal turns this one into a signal.
+    expect levy.wait_for_exit(1m) is not none
+    expect districts_in("county.json.unsaved-1") == ["Town", "School"]
+  })
+}
+
 // What can happen while a worksheet is open. The last three are someone else's doing.
 type Event = add_district | pause | press_w | replace_file | restore_file | remove_file
 type Events = List<Event> where it.size <= 6

@@ -15,6 +15,7 @@ class Window:
         keyboard, terminal = pty.openpty()
         fcntl.ioctl(terminal, termios.TIOCSWINSZ, struct.pack("4H", 24, 80, 0, 0))
         self.keyboard = open(keyboard, "r+b", buffering=0)
+        self.device = os.ttyname(terminal)
         self.drawn = b""
         self.program = subprocess.Popen(
             [os.environ["PROGRAM"], *arguments],
@@ -49,6 +50,12 @@ class Window:
 
     def type(self, keys):
         self.keyboard.write(keys.encode())
+
+    def freeze(self):
+        """Makes the terminal take no more output, like a connection that has gone silent."""
+        terminal = os.open(self.device, os.O_RDWR | os.O_NOCTTY)
+        termios.tcflow(terminal, termios.TCOOFF)
+        os.close(terminal)
 
     def close(self):
         self.keyboard.close()

@@ -5,6 +5,7 @@ import os
 import pathlib
 import shutil
 import signal
+import time
 
 from on_terminal import Window
 
@@ -39,3 +40,12 @@ with with_unsaved_change("closed.json") as window:
 check_copy("closed.json")
 with Window([LEVIES / "closed.json"]) as window:
     window.wait_for("closed.json.unsaved-1")
+
+# However long the end is held up after a signal, her changes are kept.
+with with_unsaved_change("frozen.json") as window:
+    window.freeze()
+    window.program.terminate()
+    time.sleep(6)
+    window.close()
+    assert window.program.wait(60) == -signal.SIGTERM
+check_copy("frozen.json")
