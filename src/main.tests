@@ -436,6 +436,33 @@ test "however a run ends, her changes are in the file, or else in a copy, or els
   })
 }
 
+test "no signal stops a run that's ending from keeping her changes" with scenarios {
+  how = each(Stop.all)
+  signal =
+    each(unix.SignalKind.int, unix.SignalKind.term, unix.SignalKind.hup, unix.SignalKind.quit)
+  is_replaced = each(false, true)
+  with_county(() => {
+    levy = open("county.json")
+    press(levy, "d", "Deleted Fire")
+    if is_replaced {
+      write_file("county.json", "someone's notes")
+    } else {
+      remove_file("county.json")
+    }
+
+    set_disk_fault(:slow(1s))
+    stop(levy, how)
+    wait(300ms)
+    levy.signal(signal)
+    exit_code = levy.wait_for_exit(1m)
+
+    name = if is_replaced { "county.json.unsaved-1" } else { "county.json" }
+    expect districts_in(name) == ["Town", "School"]
+    expect levy.terminal_output().contains("county.json.unsaved-1") == is_replaced
+    expect exit_code == if is_replaced { how.unsaved_code } else { how.saved_code }
+  })
+}
+
 test "x exports the rates, and asks before it replaces a file" with scenarios {
   with_county(() => {
     levy = open("county.json")
