@@ -54,6 +54,8 @@ The rest are our own choices:
   only when the clerk presses `w`.
 - A run that ends with changes unsaved exits with 1, even if it keeps a copy. After a signal, it ends
   by that signal.
+- A run that's ending takes as long as its disk and terminal need, and ignores further signals once
+  the screen has closed. So if either has hung, only SIGKILL is sure to end it.
 - A copy's number follows the highest among the names that end in just digits, even a link's or a
   folder's. If the folder can't be listed, it's the first that's free. A worksheet that's named by a
   link has its copies beside that link.

@@ -4,6 +4,7 @@
 import cli
 import io
 import screen_io { ScreenIo }
+import sockets
 import system
 import terminal
 import extra/term_ui as ui
@@ -29,12 +30,15 @@ fn Options.export_path(self) -> Path {
 // Only a save, a copy or an export writes to a file.
 claim never uses files except [files.read, saving.Saver.save, copies.keep, exporting.export_rates]
 
-// How long the program has to finish after a signal such as SIGTERM.
-const time_to_stop = 5s
+// How long the program has to finish after a signal such as SIGTERM. Any limit would let a slow
+// disk or a silent terminal lose her changes.
+const time_to_stop = forever
 
 type State { app: App, saver: Saver }
 
 type Failure { message: LogLine }
+
+fn Failure.report(self) -> u8 { io.report(1, "levy: {@message}") }
 
 fn open_worksheet(file: cli.File) -> State {
   notice = copies.notice(file.setting())
@@ -99,22 +103,25 @@ fn save_or_keep(edit state: State, file: cli.File) {
   }
 }
 
-fn run(options: Options) -> ui.Ending {
-  var state = open_worksheet(options.file)
+fn run(edit state: State, options: Options) -> u8 {
   ending = run_on_screen(edit state, options) catch e {
     save_or_keep(edit state, options.file)
     fail Failure { message: "can't use the terminal: {e}" }
   }
 
   save_or_keep(edit state, options.file)
-  ending
-}
-
-fn main() -> u8 {
-  options = cli.read<Options>("levy") catch e { return cli.report(e) }
-  ending = run(options) catch failure { return io.report(1, "levy: {failure.message}") }
   match ending {
     :quit => 0
     :interrupted => 130  // as a shell reports Ctrl-C
   }
+}
+
+fn main() -> u8 {
+  options = cli.read<Options>("levy") catch e { return cli.report(e) }
+  var state = open_worksheet(options.file) catch failure { return failure.report() }
+
+  // The screen takes these signals while it's open. After that, one would cut the last save short.
+  sockets.ignore_signals([:int, :term, :hup, :quit], () => {
+    run(edit state, options) catch failure { failure.report() }
+  })
 }
