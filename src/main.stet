@@ -104,6 +104,10 @@ fn save_or_keep(edit state: State, file: cli.File) {
 }
 
 fn run(edit state: State, options: Options) -> u8 {
+  // However the screen closes, the last save comes after it.
+  claim save_or_keep called
+  claim before save_or_keep { run_on_screen returned _ or run_on_screen failed }
+
   ending = run_on_screen(edit state, options) catch e {
     save_or_keep(edit state, options.file)
     fail Failure { message: "can't use the terminal: {e}" }

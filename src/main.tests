@@ -342,6 +342,30 @@ test "windows that end at once each keep a copy of their own" with scenarios {
   })
 }
 
+test "whichever step of keeping a copy fails, her version is whole in it or is printed"
+    with scenarios {
+  with_county(() => {
+    levy = open("county.json")
+    write_file("county.json", "someone's notes")
+    write_file("county.json.unsaved-1", "an earlier copy")
+    press(levy, "d", "NOT SAVED")
+    simulate(only: [:error, :slow], () => {
+      levy.type_text("q")
+      expect levy.wait_for_exit(10m) == 1
+    })
+
+    var sheet = small_county(16)
+    sheet.remove_district(0)
+    hers = worksheet_json.encode(sheet)
+    output = levy.terminal_output().replace("\r", "")
+    kept = read_file("county.json.unsaved-2")
+    expect kept is none or kept == hers
+    expect output.contains(hers) or (kept == hers and output.contains("county.json.unsaved-2"))
+    expect read_file("county.json") == "someone's notes"
+    expect read_file("county.json.unsaved-1") == "an earlier copy"
+  })
+}
+
 test "a second Ctrl-C doesn't stop the copy from being kept" with scenarios {
   with_county(() => {
     levy = open("county.json")
