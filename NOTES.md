@@ -1,7 +1,8 @@
 # Notes
 
 ## Open questions
-None.
+- Should a typed name be refused if it only looks like an untidy name that's already in the file?
+  Reading a file is unchanged, so for now "Fire" can be added beside an old "Fire" followed by U+200B.
 
 ## Rules that must always hold
 1. No area's combined rate is above the cap.
@@ -61,8 +62,8 @@ The rest are our own choices:
   link has its copies beside that link.
 - The notice of copies stays until the first key, and counts only plain files. It's given even if the
   worksheet is missing or is refused. If the folder can't be listed, it says that instead.
-- Ending a run after any change looks at the file again. If it has been removed since the last save, it's
-  saved again. If it has been changed elsewhere, it's left alone, and her changes count as unsaved.
+- Ending a run after any change looks at the file again. If it has been removed since the last save,
+  it's saved again. If it has been changed elsewhere, it's left alone, and her changes count as unsaved.
 - An export asks before it replaces a file, and never replaces the worksheet, or takes the name of
   one that hasn't been saved yet.
 - A name or a number that doesn't fit the screen ends in an ellipsis. The export has every digit.

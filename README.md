@@ -93,4 +93,9 @@ is tried with a full or failing disk, a power cut, signals, two runs on one file
 replaced or removed while it's open. That an export doesn't take the place of a worksheet that has no
 file yet is tested too.
 
+What a copy holds, where it goes, its number, the closing message and the notice are tested. So is
+that each way of ending, and a signal that comes meanwhile, lets the last save run. Keeping a copy is
+tried with a failing disk, links and files in its way, and several windows that end at once. A script
+closes a real terminal on unsaved changes.
+
 Overflow, and that a row exists, are checked at run time. The proofs don't rule out a panic.
