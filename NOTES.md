@@ -1,27 +1,29 @@
 # Notes
 
 ## Open questions
-- Should a typed name be refused if it only looks like an untidy name that's already in the file?
-  Reading a file is unchanged, so for now "Fire" can be added beside an old "Fire" followed by U+200B.
+None.
 
 ## Rules that must always hold
 1. No area's combined rate is above the cap.
 2. A district has one rate, in every area that it covers and on every bill.
 3. A rate is a whole number of units, rounded down, so no district raises more than it asked for.
-4. Districts are trimmed in my order, and no further than the cap forces.
+4. Districts are trimmed in my order of ranks, all unprotected parts before any protected part, and
+   no further than the cap forces. No district is cut while all its areas have room for another unit.
 5. A bill's lines add up to its total, to the cent, and no line is a cent or more from its exact share.
 6. What a district raises and its shortfall add up to its request.
 7. Nothing that I've entered is lost or overwritten without my being told.
 8. A change alters only what it's about. Deleting an area moves no home, and leaves each district its
-   other areas.
+   other areas. Only `s`, `[` and `]` join or split ranks.
 9. However a run ends, short of being killed outright, my changes are in the worksheet or in a copy
    that I'm told of, or are printed if neither can be written.
 10. Keeping a copy never alters a file that's already there.
+11. A cut is shared fairly. In the area named for a district's cut, no other of its rank keeps a larger
+    fraction of that round's part than the cut district would with one more unit.
+12. No district is below its protected part while any district in its named area is above its own.
 
 ## Other rules
 The owner has decided these:
-- There are no shared ranks for now. A district goes to zero before the next one in its area loses
-  anything.
+- A typed name may resemble an untidy one that's already in the file.
 - An early district gets back a cut that has become needless, even if a later one is cut for another
   area.
 - The county has one cap. Every area has the same one, and every district counts toward it.
@@ -38,12 +40,14 @@ The rest are our own choices:
   a whole number of units.
 - A request or a value is from $0 to $999,999,999,999.99. A typed number with too many places, even
   zeros, or with a comma that isn't between thousands, is refused and never rounded.
-- A new district goes last in the order, so it's the last to be trimmed, and it covers no area.
+- A new district covers no area, and has no protected rate.
+- A protected rate is shown like the cap, with at least the unit's places, so 0.5 reads 0.500. It's
+  marked and exported even if it's less than a unit, or the district has nothing to tax.
 - A district with nothing to tax has a rate of zero, and is short by its whole request.
 - What a district raises is rounded down to the cent.
 - A bill's odd cents go to the lines with the largest fractions, and in a tie to the earlier district.
-- The area that's named for a cut is the district's one with the least room, or in a tie the first.
-  That room doesn't count the districts that are earlier in the order, since they give way to it.
+- A cut district's explanation names all the others of its rank that cover the named area, even those
+  that lose nothing.
 - An area is "at cap" if it has no room for one more unit.
 - A sample home adds nothing to its area's taxable value.
 - Two districts, or two areas, can't have the same name, ignoring case. Two homes can.
