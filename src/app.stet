@@ -2,7 +2,7 @@
 import ./coverage { Checklist, Side }
 import ./forms { BadField, Form, Subject }
 import ./levy_table { LevyTable }
-import ./worksheet { Refusal, Worksheet }
+import ./worksheet { Direction, Refusal, Worksheet }
 
 // Each version is a whole table, which takes 4 MB for a county of 5,000 areas.
 const max_undo_steps = 100
@@ -139,13 +139,10 @@ pub fn App.submit_checklist(edit self) {
   @dialog = :closed
 }
 
-// Moves the selected district one place in the order of trimming, unless it's at that end already.
-pub fn App.move_district(edit self, step: Int) {
-  place = @district + step
-  if not 0 <= place < @table.sheet.districts.size { return }
+// Moves the selected district in the order of trimming, and keeps it selected.
+pub fn App.move_district(edit self, direction: Direction) {
   var sheet = @table.sheet
-  sheet.swap_districts(@district, place)
-  @district = place
+  @district = sheet.move_district(@district, direction)
   @change_to(sheet)
 }
 

@@ -38,10 +38,9 @@ pub fn Form.entered_in(self, take sheet: Worksheet) -> Worksheet {
   // What was typed goes in the row that the form is about.
   claim if succeeds {
     match @subject {
-      :district(at) => identical(result.districts, with_row(old sheet.districts, at, District {
-        name: @name(),
-        request: @amount(),
-        areas: if at is some(row) { (old sheet.districts)[row].areas } else { Set() },
+      :district(at) => identical(result.districts, with_row(old sheet.districts, at, match at {
+        some(row) => District { ..(old sheet.districts)[row], name: @name(), request: @amount() }
+        none => District { name: @name(), request: @amount() }
       }))
       :area(at) =>
         result.areas == with_row(old sheet.areas, at, Area { name: @name(), value: @amount() })

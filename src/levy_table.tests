@@ -37,7 +37,7 @@ test "districts give way in order, each down to zero before the next" {
 
 test "another order puts the cut on another district" {
   var sheet = small_county(16)
-  sheet.swap_districts(0, 1)
+  _ = sheet.move_district(0, :later)
   table = LevyTable.of(sheet)
   expect table.rates == [4 * mill, 2 * mill, 10 * mill] and table.forced_by == [0, none, none]
 }

@@ -304,7 +304,7 @@ test "if the folder can't be written, the worksheet is printed and no part of a 
     expect levy.wait_for_exit(10s) == 1
 
     var sheet = worksheet_json.decode(cedar)
-    sheet.swap_districts(0, 1)
+    _ = sheet.move_district(0, :later)
     expect levy.terminal_output().replace("\r", "").contains(worksheet_json.encode(sheet))
     expect all_files() == ["cedar.json"]
   })

@@ -54,8 +54,8 @@ fn row_shortcuts(edit app: App, row: Size) {
   match app.tab {
     :districts => {
       if ui.is_pressed(:char(' '), help: "areas") { app.open_checklist(:areas_of(row)) }
-      if ui.is_pressed(:char('['), help: "trim sooner") { app.move_district(-1) }
-      if ui.is_pressed(:char(']'), help: "trim later") { app.move_district(1) }
+      if ui.is_pressed(:char('['), help: "trim sooner") { app.move_district(:sooner) }
+      if ui.is_pressed(:char(']'), help: "trim later") { app.move_district(:later) }
     }
     :areas => if ui.is_pressed(:char(' '), help: "districts") {
       app.open_checklist(:districts_over(row))

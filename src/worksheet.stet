@@ -4,7 +4,14 @@
 import ./amounts { Cap, Unit, Usd }
 import ./names { Name }
 
-pub data District { name: Name, request: Usd, areas: Set<Size> = Set() }
+pub data District {
+  name: Name,
+  request: Usd,
+  areas: Set<Size> = Set(),
+  // Whether it's in the same rank as the district above it.
+  joins_above: Bool = false,
+}
+
 pub data Area { name: Name, value: Usd }
 pub data Home { name: Name, value: Usd, area: Size }
 
@@ -22,6 +29,8 @@ pub type Worksheet {
   }
   claim every home in @homes { home.area < @areas.size }
 
+  claim @districts.is_empty() or not @districts[0].joins_above
+
   // No two districts share a name, and nor do two areas. The saved file refers to areas by name.
   claim every at, district in @districts {
     every earlier in 0..at { @districts[earlier].name.key != district.name.key }
@@ -30,12 +39,14 @@ pub type Worksheet {
     every earlier in 0..at { @areas[earlier].name.key != area.name.key }
   }
 
-pub type Refusal = name_taken(Text) | has_home(Text)
+pub type Direction = sooner | later
+pub type Refusal = name_taken(Text) | has_home(Text) | no_rank_above
 
 pub fn Refusal.message(self) -> Text {
   match self {
     :name_taken(name) => "The name {name} is already in use."
     :has_home(name) => "The sample home {name} is in this area. Move or remove it first."
+    :no_rank_above => "The first district has no rank above it to share."
   }
 }
 
@@ -51,6 +62,29 @@ pub fn Worksheet.districts_over(self, area: Size) -> List<Size> {
   }
 
   covering
+}
+
+// Returns the number of each district's rank, such as 1, 1, 2.
+pub fn Worksheet.ranks(self) -> List<Int> {
+  claim are_ranks_of(@districts, result)
+
+  var ranks = List<Int>(), rank = 0
+  for district in @districts {
+    if not district.joins_above { rank += 1 }
+    ranks.push(rank)
+  }
+
+  ranks
+}
+
+pub spec fn are_ranks_of(districts: [District], ranks: [Int]) -> Bool {
+  ranks.size == districts.size and every at, rank in ranks {
+    if at == 0 {
+      rank == 1
+    } else {
+      rank == ranks[at - 1] + if districts[at].joins_above { 0 } else { 1 }
+    }
+  }
 }
 
 // Changes the district at a position. With no position, it adds one at the end of the order.
@@ -144,33 +178,108 @@ pub spec fn differs_only_in_coverage(before: Worksheet, after: Worksheet) -> Boo
     and after.areas == before.areas
     and after.homes == before.homes
     and after.districts.size == before.districts.size
-    and every row, was in before.districts {
-      after.districts[row].name == was.name and after.districts[row].request == was.request
-    }
+    and every row, was in before.districts { differs_only_in_areas(was, after.districts[row]) }
 }
 
-pub fn Worksheet.swap_districts(edit self, first: Size, second: Size) {
-  require first < @districts.size and second < @districts.size
+pub spec fn differs_only_in_areas(before: District, after: District) -> Bool {
+  identical(after, District { ..before, areas: after.areas })
+}
 
+// Joins a district's rank to the one above, or splits the rank there if they're one already.
+pub fn Worksheet.toggle_sharing(edit self, at: Size) {
+  require at < @districts.size
+
+  claim fails == (at == 0)
+  claim if fails { identical(self, old self) }
   claim identical(self, Worksheet { ..old self, districts: @districts })
-  claim @districts.size == old @districts.size
-  claim every row, was in old @districts {
-    identical(
-      @districts[if row == first { second } else if row == second { first } else { row }],
-      was,
-    )
+  claim if succeeds {
+    identical(@districts, (old @districts).with_item_at(at, District {
+      ..(old @districts)[at],
+      joins_above: not (old @districts)[at].joins_above,
+    }))
   }
 
-  @districts.swap(first, second)
+  if at == 0 { fail Refusal.no_rank_above }
+  @districts[at].joins_above = not @districts[at].joins_above
+}
+
+// Takes a district out of a shared rank, or if it's alone, past the neighboring rank. Returns its
+// new position.
+pub fn Worksheet.move_district(edit self, at: Size, direction: Direction) -> Size {
+  require at < @districts.size
+
+  claim identical(self, Worksheet { ..old self, districts: @districts })
+  claim result < @districts.size == old @districts.size
+  claim identical(@districts[result], District { ..(old @districts)[at], joins_above: false })
+  claim is_alone(@districts, result)
+  claim are_all_but(old @districts, at, @districts.without(result))
+
+  // The districts that it passes are of one rank, which is its own unless it was alone.
+  claim match direction {
+    :sooner => if is_alone(old @districts, at) and at > 0 {
+      share_a_rank(old @districts, result, at - 1)
+    } else {
+      share_a_rank(old @districts, result, at)
+    }
+    :later => if is_alone(old @districts, at) and at + 1 < @districts.size {
+      share_a_rank(old @districts, at + 1, result)
+    } else {
+      share_a_rank(old @districts, at, result)
+    }
+  }
+
+  is_shared = @districts[at].joins_above or @joins_below(at)
+  var place = at
+  match direction {
+    :sooner => {
+      if not is_shared and at > 0 { place -= 1 }
+      while @districts[place].joins_above { place -= 1 }
+    }
+    :later => {
+      if not is_shared and at + 1 < @districts.size { place += 1 }
+      while @joins_below(place) { place += 1 }
+    }
+  }
+
+  moved = District { ..@districts[at], joins_above: false }
+  @remove_district(at)
+  @districts.insert(place, moved)
+  place
+}
+
+fn Worksheet.joins_below(self, at: Size) -> Bool {
+  at + 1 < @districts.size and @districts[at + 1].joins_above
 }
 
 pub fn Worksheet.remove_district(edit self, at: Size) {
   require at < @districts.size
 
   claim identical(self, Worksheet { ..old self, districts: @districts })
-  claim identical(@districts, (old @districts).without(at))
+  claim are_all_but(old @districts, at, @districts)
 
+  // If it's the first of its rank, the next one takes over from it.
+  if @joins_below(at) { @districts[at + 1].joins_above = @districts[at].joins_above }
   @districts.remove(at)
+}
+
+// One rank holds the districts from `first` to `last`.
+spec fn share_a_rank(districts: [District], first: Int, last: Int) -> Bool {
+  0 <= first <= last < districts.size and every at in first + 1..=last { districts[at].joins_above }
+}
+
+spec fn is_alone(districts: [District], at: Int) -> Bool {
+  not share_a_rank(districts, at - 1, at) and not share_a_rank(districts, at, at + 1)
+}
+
+// The rest are as they were and in the same order, and two of them share a rank just if they did.
+spec fn are_all_but(before: [District], removed: Int, rest: [District]) -> Bool {
+  rest.size == before.size - 1 and every row, district in rest {
+    was_at = position_before_removal(row, removed)
+    identical(district, District {
+      ..before[was_at],
+      joins_above: share_a_rank(before, position_before_removal(row - 1, removed), was_at),
+    })
+  }
 }
 
 pub fn Worksheet.remove_home(edit self, at: Size) {
@@ -194,11 +303,9 @@ pub fn Worksheet.remove_area(edit self, at: Size) {
   claim @districts.size == old @districts.size
   claim if succeeds {
     every row, was in old @districts {
-      @districts[row].name == was.name
-        and @districts[row].request == was.request
-        and every area in 0..@areas.size {
-          @districts[row].areas.has(area) == was.areas.has(position_before_removal(area, at))
-        }
+      differs_only_in_areas(was, @districts[row]) and every area in 0..@areas.size {
+        @districts[row].areas.has(area) == was.areas.has(position_before_removal(area, at))
+      }
     }
   }
 
