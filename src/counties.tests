@@ -31,6 +31,13 @@ pub fn small_county(cap: Cap?) -> Worksheet {
   sheet
 }
 
+// Joins each of these districts to the one above.
+pub fn with_sharing(take sheet: Worksheet, districts: [Size]) -> Worksheet {
+  var joined = sheet
+  for at in districts { joined.toggle_sharing(at) }
+  joined
+}
+
 // The districts need 8 and 10 mills under a cap of 10, and overlap only in Park.
 pub fn county_with_park(park_value: Usd) -> Worksheet {
   county(

@@ -15,7 +15,9 @@ data Saved {
 }
 
 data SavedArea { name: Text, value: Usd }
-data SavedDistrict { name: Text, request: Usd, areas: List<Text> }
+
+// A district with no rank starts a new one.
+data SavedDistrict { name: Text, rank: Int?, request: Usd, areas: List<Text> }
 data SavedHome { name: Text, value: Usd, area: Text }
 
 Saved is Json { is_saved = true }
@@ -23,14 +25,20 @@ Saved is Json { is_saved = true }
 pub data Invalid { reason: Text }
 
 pub fn encode(sheet: Worksheet) -> Text {
+  ranks = sheet.ranks()
+  has_shared_rank = sheet.districts.any(district => district.joins_above)
   saved = Saved {
     cap: sheet.cap,
     unit: sheet.unit,
     areas: sheet.areas.map(area => SavedArea { name: area.name.text, value: area.value }),
-    districts: sheet.districts.map(district => SavedDistrict {
-      name: district.name.text,
-      request: district.request,
-      areas: district.areas.keys().sorted().map(area => sheet.areas[area].name.text),
+    districts: List.filled_by(ranks.size, at => {
+      district = sheet.districts[at]
+      SavedDistrict {
+        name: district.name.text,
+        rank: if has_shared_rank { ranks[at] } else { none },
+        request: district.request,
+        areas: district.areas.keys().sorted().map(area => sheet.areas[area].name.text),
+      }
     }),
     homes: sheet.homes.map(home => SavedHome {
       name: home.name.text,
@@ -62,9 +70,13 @@ fn enter(saved: Saved) -> Worksheet {
     positions[name.key] = at
   }
 
+  var last_rank = 0
   for at, district in saved.districts {
     sheet.put_district(none, read_name(district.name), district.request)
     for area in district.areas { sheet.set_coverage(at, find_area(positions, area), true) }
+    rank = read_rank(district, last_rank)
+    if rank == last_rank { sheet.toggle_sharing(at) }
+    last_rank = rank
   }
 
   for home in saved.homes {
@@ -78,6 +90,14 @@ fn enter(saved: Saved) -> Worksheet {
 fn read_name(text: Str) -> Name {
   Name.read(text)
     else fail Invalid { reason: "The name {json.quote(text)} is blank or has a control character." }
+}
+
+// `above` is the rank of the district above, or zero for the first.
+fn read_rank(district: SavedDistrict, above: Int) -> Int {
+  rank = district.rank else above + 1
+  if rank == above + 1 or (rank == above and above > 0) { return rank }
+  allowed = if above == 0 { "1" } else { "{above} or {above + 1}" }
+  fail Invalid { reason: "The rank of {json.quote(district.name)} has to be {allowed}." }
 }
 
 fn find_area(positions: Map<Text, Size>, name: Str) -> Size {

@@ -1,4 +1,4 @@
-import ./counties { Sketch, named, small_county }
+import ./counties { Sketch, named, small_county, with_sharing }
 
 const example: [u8] = embed "../examples/cedar-county.json"
 
@@ -35,6 +35,40 @@ test "a slip in an edited file is refused with its reason" {
   expect reason_after(`"Town"`, `" "`) == `The name " " is blank or has a control character.`
   expect reason_after("8000.00", each("-1", "0.001", "1e12")).contains("districts[0].request")
   expect reason_after("0.001000", "0").contains("unit")
+}
+
+// The file for districts with these ranks, where "" leaves a rank out.
+fn ranked_file(ranks: [Str]) -> Text {
+  districts = List.filled_by(ranks.size, at => {
+    rank = if ranks[at].is_empty() { "" } else { `"rank": ` + "{ranks[at]}, " }
+    `{"name": "D` + "{at}" + `", ` + rank + `"request": 1, "areas": []}`
+  })
+
+  `{"unit": 1, "areas": [], "homes": [], "districts": [` + districts.join(", ") + "]}"
+}
+
+test "ranks are read from a file, and a district with none starts its own" {
+  expect decode(ranked_file(["1", "1", "2", "3", "3"])).ranks() == [1, 1, 2, 3, 3]
+  expect decode(ranked_file(["1", "1", "", ""])).ranks() == [1, 1, 2, 3]
+  expect decode(example).ranks() == [1, 2, 3, 4, 5, 6, 7]
+}
+
+test "ranks are saved once any is shared" {
+  sheet = with_sharing(small_county(16), [2])
+  expect decode(encode(sheet)) == sheet
+  expect not encode(small_county(16)).contains("rank")
+}
+
+test "a file with a rank that's out of order, or isn't a whole number, is refused" {
+  expect decode(ranked_file([each("0", "2", "-1")])) fails Invalid {
+    reason: `The rank of "D0" has to be 1.`,
+  }
+
+  expect decode(ranked_file(["1", "2", each("1", "4", "0", "9223372036854775807")])) fails Invalid {
+    reason: `The rank of "D2" has to be 2 or 3.`,
+  }
+
+  expect decode(ranked_file(["1", each("1.5", `"1"`, "true")])) fails Invalid { .. }
 }
 
 test "a misspelled cap isn't taken for no cap" {
