@@ -51,6 +51,24 @@ pub fn county_with_park(park_value: Usd) -> Worksheet {
 pub type Sketch = small(SmallSketch) | any_size(seed: u64)
 
 pub fn Sketch.worksheet(self) -> Worksheet {
+  var sheet = @plain_worksheet()
+  match self {
+    :small(small) => for at in 1..sheet.districts.size {
+      if small.districts[at].joins_above { sheet.toggle_sharing(at) }
+    }
+    :any_size(seed) => {
+      var rng = random.new(~seed)
+      for at in 1..sheet.districts.size {
+        if rng.chance(0.5) { sheet.toggle_sharing(at) }
+      }
+    }
+  }
+
+  sheet
+}
+
+// The same county, with each district alone.
+pub fn Sketch.plain_worksheet(self) -> Worksheet {
   match self {
     :small(small) => small.worksheet()
     :any_size(seed) => county_of_any_size(seed)
@@ -66,7 +84,7 @@ pub data SmallSketch {
   districts: List<SketchDistrict>,
 }
 
-pub data SketchDistrict { request: u8, covers: [Bool; 5] }
+pub data SketchDistrict { request: u8, covers: [Bool; 5], joins_above: Bool }
 
 pub table SketchUnit | unit: Unit {
   fine               | 0.001

@@ -1,12 +1,14 @@
 // The rates that a worksheet comes to, and what each district raises with them.
 import ./amounts { Cents, Rate, Unit, Usd, rate_scale }
-import ./trimming { Trimmed, combined_from, is_tightest, round_down }
-import ./worksheet { Area, District, Worksheet }
+import ./trimming { Trimmed, combined_from, round_down, was_full }
+import ./worksheet { Area, District, Worksheet, are_ranks_of }
 
 // The lists have an item for each of the sheet's districts. A table holds its own worksheet, so it
 // can't be out of date.
 pub type LevyTable {
   pub readonly sheet: Worksheet,
+  // The number of the district's rank, from 1.
+  pub readonly ranks: List<Int>,
   // The taxable value of all the areas that the district covers.
   pub readonly bases: List<Cents>,
   // What the rate would be with no cap.
@@ -17,6 +19,7 @@ pub type LevyTable {
   pub readonly forced_by: List<Size?>,
 }
   claim @sheet.districts.size == @bases.size == @needed_rates.size == @rates.size == @forced_by.size
+  claim are_ranks_of(@sheet.districts, @ranks)
   claim every at, district in @sheet.districts { @bases[at] == base_of(district, @sheet.areas) }
 
   claim every at, district in @sheet.districts {
@@ -34,19 +37,24 @@ pub type LevyTable {
     }
   }
 
-  // A district is cut only if one more unit would put an area of its own over the cap, even without
-  // the districts that come before it.
+  // A district is cut only if an area of its own was full at its turn, and the first such is named.
   claim every at, rate in @rates {
     match @forced_by[at] {
       none => rate == @needed_rates[at]
       some(area) => rate < @needed_rates[at]
         and @sheet.districts[at].areas.has(area)
         and @sheet.cap is some(cap)
-        and combined_from(at, area, @sheet.districts, @rates) + @sheet.unit.units > cap.units
+        and was_full(
+          area, at, @sheet.districts, @ranks, @needed_rates, @rates, cap.units, @sheet.unit.units,
+        )
+        and every other in @sheet.districts[at].areas {
+          other >= area
+            or not was_full(
+              other, at, @sheet.districts, @ranks, @needed_rates, @rates, cap.units,
+              @sheet.unit.units,
+            )
+        }
     }
-  }
-  claim every at, forced in @forced_by {
-    if forced is some(area) { is_tightest(area, at, @sheet.districts, @rates) }
   }
 
 spec fn base_of(district: District, areas: [Area]) -> Int {
@@ -63,29 +71,35 @@ spec fn is_rounded_down(rate: Int, request: Int, base: Int, unit: Int) -> Bool {
 pub fn LevyTable.of(take sheet: Worksheet) -> LevyTable {
   claim identical(result.sheet, old sheet)
 
+  ranks = sheet.ranks()
   bases = sheet.districts.map(district => tax_base(district, sheet.areas))
   needed_rates = List.filled_by(
     bases.size,
     at => needed_rate(sheet.districts[at].request, bases[at], sheet.unit),
   )
   trimmed = match sheet.cap {
-    some(cap) => trimming.trim(sheet.districts, sheet.areas.size, needed_rates, cap, sheet.unit)
+    some(cap) =>
+      trimming.trim(sheet.districts, ranks, sheet.areas.size, needed_rates, cap, sheet.unit)
     none => Trimmed { rates: needed_rates, forced_by: List.filled(bases.size, none) }
   }
 
-  LevyTable { sheet, bases, needed_rates, rates: trimmed.rates, forced_by: trimmed.forced_by }
+  LevyTable {
+    sheet,
+    ranks,
+    bases,
+    needed_rates,
+    rates: trimmed.rates,
+    forced_by: trimmed.forced_by,
+  }
 }
 
-// No district is cut for an area where one that's earlier in the order still collects anything.
+// No district is cut for an area where one of an earlier rank still collects anything.
 pub proof fn nobody_is_cut_out_of_turn(table: LevyTable, earlier: Size, cut: Size, area: Size) {
   require earlier < cut < table.rates.size and table.forced_by[cut] == some(area)
+  require table.ranks[earlier] < table.ranks[cut]
   require table.sheet.districts[earlier].areas.has(area)
 
   claim table.rates[earlier] == 0
-
-  trimming.earlier_rates_add(0, earlier, area, table.sheet.districts, table.rates)
-  trimming.earlier_rates_add(earlier + 1, cut, area, table.sheet.districts, table.rates)
-  prove table.rates[earlier] < table.sheet.unit.units
 }
 
 fn tax_base(district: District, areas: [Area]) -> Cents {

@@ -1,4 +1,4 @@
-import ./counties { Sketch, county, small_county }
+import ./counties { Sketch, county, small_county, with_sharing }
 
 // Rates are counted in millionths of a mill.
 const mill = 1_000_000
@@ -105,11 +105,57 @@ fn is_over(sheet: Worksheet, rates: [Rate], district: Size, limit: Rate) -> Bool
   )
 }
 
-test "the rates match trimming by hand" (sketch: Sketch) {
-  sheet = sketch.worksheet()
+test "with no shared rank, the rates match trimming by hand, and the tightest area is named" (
+  sketch: Sketch,
+) {
+  sheet = sketch.plain_worksheet()
   table = LevyTable.of(sheet)
   cap = sheet.cap else return
   expect table.rates == trimmed_by_hand(sheet, table.needed_rates, cap.units)
+  for at, district in sheet.districts {
+    tightest = district.areas.keys().min_by(area => {
+      (
+        -sheet.districts_over(area).filter(other => other >= at).sum(other => table.rates[other]),
+        area,
+      )
+    })
+
+    expect table.forced_by[at]
+      == if table.rates[at] < table.needed_rates[at] { tightest } else { none }
+  }
+}
+
+test "a cut is shared in a rank, and names the area that was full at its turn" {
+  // They need 8, 8 and 12. West fills first, and then Park takes the rest of East.
+  sheet = county(
+    10,
+    [("East", 100_000_000), ("West", 100_000_000)],
+    [("Fire", 1_600_000, [0, 1]), ("Park", 800_000, [0]), ("Port", 1_200_000, [1])],
+  )
+  table = LevyTable.of(with_sharing(sheet, [1, 2]))
+  expect table.rates == [4 * mill, 6 * mill, 6 * mill] and table.forced_by == [1, 0, 1]
+}
+
+test "a billion units are shared at once, and the odd one goes to the last" {
+  var sheet = county(
+    1000,
+    [("Town", 100_000_000)],
+    [("A", 100_000_000, [0]), ("B", 100_000_000, [0]), ("C", 100_000_000, [0])],
+  )
+  sheet.unit = 0.000001
+  expect LevyTable.of(with_sharing(sheet, [1, 2])).rates == [333_333_333, 333_333_333, 333_333_334]
+}
+
+test "the largest part can share a rank with the smallest" {
+  var sheet = county(
+    1000,
+    [("Speck", 0.01), ("City", 999_999_999_999.99), ("Town", 1_000_000)],
+    [("Huge", 999_999_999_999.99, [0]), ("Tiny", 1_000, [0, 1]), ("Fair", 2_000_000, [2])],
+  )
+  sheet.unit = 0.000001
+  table = LevyTable.of(with_sharing(sheet, [1, 2]))
+  expect table.needed_rates[1] == 1
+  expect table.rates == [1000 * mill, 0, 1000 * mill] and table.forced_by == [0, 0, 2]
 }
 
 test "the generated counties reach the ends of each range, and the cap often takes part of a rate" {

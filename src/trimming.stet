@@ -1,4 +1,6 @@
 // Trims rates, in the clerk's order, until every area is within the cap.
+part rounds, levels
+
 import ./amounts { Cap, Rate, Unit }
 import ./worksheet { District }
 
@@ -15,13 +17,25 @@ spec fn rate_in(area: Size, at: Int, districts: [District], rates: [Rate]) -> In
   }
 }
 
-// Of a district's areas, this one has the least room once that district and those after it have
-// their rates, or in a tie is the first.
-pub spec fn is_tightest(area: Size, at: Int, districts: [District], rates: [Rate]) -> Bool {
-  0 <= at < districts.size and every other in districts[at].areas {
-    combined_from(at, other, districts, rates) < combined_from(at, area, districts, rates)
-      or (combined_from(at, other, districts, rates) == combined_from(at, area, districts, rates)
-        and area <= other)
+// The area had no room for a unit at the turn on which this district was cut. That is, it ends up
+// full, and every unit in it was handed out before that turn.
+pub spec fn was_full(
+  area: Size,
+  at: Int,
+  districts: [District],
+  ranks: [Int],
+  needed: [Rate],
+  rates: [Rate],
+  cap: Int,
+  unit: Int,
+) -> Bool {
+  combined_from(0, area, districts, rates) + unit > cap and every other, district in districts {
+    if district.areas.has(area) and rates[other] > 0 {
+      precedes(
+        Turn { district: other, rank: ranks[other], share: rates[other], part: needed[other] },
+        Turn { district: at, rank: ranks[at], share: rates[at] + unit, part: needed[at] },
+      )
+    }
   }
 }
 
@@ -29,10 +43,11 @@ pub spec fn is_tightest(area: Size, at: Int, districts: [District], rates: [Rate
 pub data Trimmed { rates: List<Rate>, forced_by: List<Size?> }
 
 // Cutting from the front of the order would cut too much, since a later cut that one area forces
-// also frees room in others. So this starts from the back, and gives each district all that fits in
-// the room that's left.
+// also frees room in others. So this starts from the back, and gives each rank all that fits in the
+// room that's left.
 pub fn trim(
   districts: [District],
+  ranks: [Int],
   area_count: Size,
   needed: [Rate],
   cap: Cap,
@@ -52,91 +67,21 @@ pub fn trim(
       none => rate == needed[at]
       some(area) => rate < needed[at]
         and districts[at].areas.has(area)
-        and combined_from(at, area, districts, result.rates) + unit.units > cap.units
+        and was_full(area, at, districts, ranks, needed, result.rates, cap.units, unit.units)
+        and every other in districts[at].areas {
+          other >= area
+            or not was_full(
+              other, at, districts, ranks, needed, result.rates, cap.units, unit.units,
+            )
+        }
     }
   }
 
-  claim every at, forced in result.forced_by {
-    if forced is some(area) { is_tightest(area, at, districts, result.rates) }
-  }
-
-  var rates = List.filled(districts.size, Rate(0))
-  var forced_by = List<Size?>.filled(districts.size, none)
-  var room = List.filled(area_count, Rate(cap.units))
-  for at, district in reverse districts {
-    invariant every area in 0..area_count {
-      0 <= room[area] == cap.units - combined_from(at, area, districts, rates)
-    }
-
-    (rate, tightest) = grant(district.areas, needed[at], unit, edit room)
-    spec before = rates
-    rates[at] = rate
-    forced_by[at] = tightest
-    proof one_more_rate(at, districts, before, rates)
-  }
-
-  Trimmed { rates, forced_by }
-}
-
-// Takes a district's rate out of the room in each of its areas. If the rate is less than it needs,
-// this also returns the area with the least room.
-fn grant(areas: Set<Size>, needed: Rate, unit: Unit, edit room: List<Rate>) -> (Rate, Size?) {
-  proved require needed >= 0 and needed % unit.units == 0
-  proved require every area in areas { area < room.size }
-  proved require every left in room { left >= 0 }
-
-  claim 0 <= result.0 <= needed and result.0 % unit.units == 0
-  claim room.size == old room.size
-  claim every area in 0..room.size {
-    0 <= room[area] == (old room)[area] - if areas.has(area) { result.0 } else { 0 }
-  }
-
-  claim match result.1 {
-    none => result.0 == needed
-    some(area) => result.0 < needed and areas.has(area) and room[area] < unit.units
-  }
-
-  claim if result.1 is some(area) {
-    every other in areas {
-      room[area] < room[other] or (room[area] == room[other] and area <= other)
-    }
-  }
-
-  tightest = areas.keys().min_by(area => (room[area], area)) else return (needed, none)
-  prove every area in areas { room[tightest] <= room[area] }
-  rate = if room[tightest] < needed { round_down(room[tightest], unit) } else { needed }
-  for area in areas {
-    invariant every other in 0..room.size {
-      room[other]
-        == (old room)[other] - if areas.has(other) and not _rest.has(other) { rate } else { 0 }
-    }
-
-    room[area] -= rate
-  }
-
-  (rate, if rate < needed { tightest } else { none })
+  round = hand_out(districts, ranks, needed, unit, List.filled(area_count, Rate(cap.units)))
+  Trimmed { rates: round.shares, forced_by: round.forced_by }
 }
 
 pub fn round_down(rate: Rate, unit: Unit) -> Rate { rate - rate % unit.units }
-
-// Setting one rate adds it to the sums that start there, and leaves the later sums alone.
-proof fn one_more_rate(at: Int, districts: [District], before: [Rate], after: [Rate]) {
-  require 0 <= at < districts.size
-    and before.size == districts.size
-    and after.size == districts.size
-  require every later in at + 1..districts.size { after[later] == before[later] }
-
-  claim every area: Size {
-    every first in at + 1..=districts.size {
-      combined_from(first, area, districts, after) == combined_from(first, area, districts, before)
-    }
-  }
-
-  claim every area: Size {
-    combined_from(at, area, districts, after)
-      == rate_in(area, at, districts, after) + combined_from(at + 1, area, districts, before)
-  }
-}
 
 // No rate is negative, so a sum that starts earlier in the order is at least as large.
 pub proof fn earlier_rates_add(
