@@ -146,6 +146,12 @@ pub fn App.move_district(edit self, direction: Direction) {
   @change_to(sheet)
 }
 
+pub fn App.toggle_sharing(edit self) {
+  var sheet = @table.sheet
+  sheet.toggle_sharing(@district) catch refusal { return @notice.add(refusal.message()) }
+  @change_to(sheet)
+}
+
 // Removes a row of this tab's table.
 pub fn App.remove(edit self, row: Size) {
   var sheet = @table.sheet

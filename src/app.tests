@@ -8,7 +8,8 @@ import ./worksheet_json
 data Model { cap: Cap?, unit: Unit, lists: [List<Entry>; 3] }
 
 // A row of any tab. A district has any number of areas, a home has one, and an area has none.
-data Entry { name: Text, amount: Usd, areas: Set<Text> = Set() }
+// Only a district has a rank.
+data Entry { name: Text, amount: Usd, areas: Set<Text> = Set(), rank: Int = 0 }
 
 const districts = 0
 const areas = 1
@@ -16,14 +17,16 @@ const homes = 2
 
 fn Model.of(sheet: Worksheet) -> Model {
   names = sheet.areas.map(area => area.name.text)
+  ranks = sheet.ranks()
   Model {
     cap: sheet.cap,
     unit: sheet.unit,
     lists: [
-      sheet.districts.map(district => Entry {
-        name: district.name.text,
-        amount: district.request,
-        areas: Set.of(district.areas.map(area => names[area])),
+      List.filled_by(ranks.size, at => Entry {
+        name: sheet.districts[at].name.text,
+        amount: sheet.districts[at].request,
+        areas: Set.of(sheet.districts[at].areas.map(area => names[area])),
+        rank: ranks[at],
       }),
       sheet.areas.map(area => Entry { name: area.name.text, amount: area.value }),
       sheet.homes.map(home => Entry {
@@ -51,6 +54,7 @@ type Change =
   | delete(Tab, row: u8)
   | toggle(district: u8, area: u8, is_from_area: Bool)
   | move(district: u8, is_later: Bool)
+  | share(district: u8)
   | set_limits(Cap?, Unit)
 
 type Step = change(Change) | undo | redo
@@ -86,15 +90,40 @@ fn Model.make(edit self, change: Change) -> Text {
     }
     :move(row, is_later) => {
       at = @row(districts, row) else return ""
-      other = if is_later { at + 1 } else { at - 1 }
-      if 0 <= other < @lists[districts].size { @lists[districts].swap(at, other) }
+      @move(at, if is_later { 1 } else { -1 })
       select(districts, at) + if is_later { "]" } else { "[" }
+    }
+    :share(row) => {
+      at = @row(districts, row) else return ""
+      if at > 0 {
+        is_shared = @lists[districts][at].rank == @lists[districts][at - 1].rank
+        for edit entry in @lists[districts][at..] {
+          entry.rank += if is_shared { 1 } else { -1 }
+        }
+      }
+
+      "{select(districts, at)}s"
     }
     :set_limits(cap, unit) => {
       (@cap, @unit) = (cap, unit)
       "c{clear}{cap?.text() else ""}\r{clear}{unit.text()}\r"
     }
   }
+}
+
+// Gives the district a rank halfway between two others.
+fn Model.move(edit self, at: Size, step: Int) {
+  rank = @lists[districts][at].rank
+  is_alone = @lists[districts].count(entry => entry.rank == rank) == 1
+  for edit entry in @lists[districts] { entry.rank *= 2 }
+  @lists[districts][at].rank += if is_alone { 3 * step } else { step }
+  @renumber()
+}
+
+fn Model.renumber(edit self) {
+  @lists[districts].sort_by(entry => entry.rank)
+  in_use = Set.of(@lists[districts].map(entry => entry.rank))
+  for edit entry in @lists[districts] { entry.rank = in_use.count(rank => rank <= entry.rank) }
 }
 
 fn Model.row(self, list: Size, choice: u8) -> Size? {
@@ -116,10 +145,11 @@ fn Model.enter(edit self, list: Size, row: Size?, name: Str, amount: Usd, area_r
 
   if row is some(at) {
     was = copy @lists[list][at]
-    if list == districts { entry.areas = was.areas }
+    if list == districts { entry = Entry { ..was, name, amount } }
     if list == areas { @replace_area(was.name, name) }
     @lists[list][at] = entry
   } else {
+    if list == districts { entry.rank = (@lists[list].last()?.rank else 0) + 1 }
     @lists[list].push(entry)
   }
 
@@ -134,6 +164,7 @@ fn Model.delete(edit self, list: Size, at: Size) {
   }
 
   @lists[list].remove(at)
+  @renumber()
 }
 
 fn Model.replace_area(edit self, name: Str, new_name: Str?) {

@@ -6,6 +6,9 @@ import ./cells { Row, name_column, number_column, word_column }
 import ./levy_table { LevyTable }
 import ./revenue { Revenue, Totals }
 
+// This fits the example's longest explanation, and leaves room for all of its rows at 80 by 24.
+const explanation_height = 9
+
 pub fn show(edit app: App) {
   table = app.table
   ui.panel("Districts, first to be trimmed at the top", height: :fill, () => {
@@ -25,7 +28,7 @@ pub fn show(edit app: App) {
   })
 
   district = table.sheet.districts.get(app.district) else return
-  ui.panel(district.name.text, height: :fixed(7), padding: (1, 0), () => {
+  ui.panel(district.name.text, height: :fixed(explanation_height), padding: (1, 0), () => {
     for sentence in explanation(table, app.district) { ui.text(sentence) }
   })
 }
@@ -34,7 +37,7 @@ fn row(table: LevyTable, at: Size) -> Row {
   district = table.sheet.districts[at]
   Row {
     cells: [
-      "{at + 1}",
+      "{table.ranks[at]}",
       district.name.text,
       dollars(district.request.units),
       mills(table.needed_rates[at], table.sheet.unit),
@@ -92,10 +95,19 @@ fn explanation(table: LevyTable, at: Size) -> List<Text> {
     .map(area => table.sheet.areas[area].name.text)
   forcing = table.sheet.areas[tightest]
   no_value = if forcing.value == 0 { " That area has no taxable value." } else { "" }
+  sharing = sharing_sentence(table, at, tightest)
   reach = if others.is_empty() { "" } else { " The cut also reaches {others.join(", ")}." }
   [
     raises,
     "Loses ${dollars(money.lost_to_cap)} to the cap, and ${dollars(money.lost_to_rounding)} to rounding.",
-    "Cut by {cut} to keep {forcing.name.text} within the cap.{no_value}{reach}",
+    "Cut by {cut} to keep {forcing.name.text} within the cap.{no_value}{sharing}{reach}",
   ]
+}
+
+// Names the others in a district's rank that cover an area, or is empty if there are none.
+fn sharing_sentence(table: LevyTable, at: Size, area: Size) -> Text {
+  names = table.sheet.districts_over(area)
+    .filter(other => other != at and table.ranks[other] == table.ranks[at])
+    .map(other => table.sheet.districts[other].name.text)
+  if names.is_empty() { "" } else { "\nShares its rank there with {names.join(", ")}." }
 }

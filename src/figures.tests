@@ -13,7 +13,7 @@ import ./worksheet { Home }
 const billion = 1_000_000_000
 
 // Wide and tall enough that nothing is cut short.
-const large_screen = (160, 34)
+const large_screen = (200, 34)
 
 fn plain_money(cents: i128) -> Text { "{cents / 100}.{Int(cents % 100).zero_pad(2)}" }
 
@@ -39,6 +39,10 @@ fn LevyTable.shown(self, rate: i128) -> Text {
 
 fn LevyTable.covering(self, area: Size) -> List<Int> {
   List.filled_by(@rates.size, at => at).filter(at => @sheet.districts[at].areas.has(area))
+}
+
+fn LevyTable.rank(self, at: Size) -> Int {
+  @sheet.districts[..at + 1].count(district => not district.joins_above)
 }
 
 fn LevyTable.name_and_rates(self, district: Size) -> Text {
@@ -104,7 +108,9 @@ test "the Districts tab has every rate and shortfall, and their totals" (
 
     rates = "{table.shown(table.needed_rates[at])} {table.shown(table.rates[at])}"
     shortfall = money(budget.request - budget.raised)
-    rows.push("{at + 1} {district.name.text} {money(budget.request)} {rates} {shortfall}{cause}")
+    rows.push(
+      "{table.rank(at)} {district.name.text} {money(budget.request)} {rates} {shortfall}{cause}"
+    )
     raised += budget.raised
     requested += budget.request
   }
@@ -143,7 +149,11 @@ fn LevyTable.explanation(self, at: Size) -> List<Text> {
   reach = if areas.size == 1 { "" } else { " The cut also reaches {others.join(", ")}." }
   var reason = "Cut by {cut} to keep {@sheet.areas[forcing].name.text} within the cap."
   if @sheet.areas[forcing].value.units == 0 { reason.add(" That area has no taxable value.") }
-  sentences + [reason + reach]
+  sharers = @covering(forcing)
+    .filter(other => other != at and @rank(other) == @rank(at))
+    .map(other => @sheet.districts[other].name.text)
+  if sharers.is_empty() { return sentences + [reason + reach] }
+  sentences + [reason, "Shares its rank there with {sharers.join(", ")}.{reach}"]
 }
 
 test "the Areas tab has the cap, and every area's combined rate and room" (
@@ -241,7 +251,7 @@ test "the export has every digit of each district's figures" (sketch: Sketch) {
   for at, district in table.sheet.districts {
     budget = table.budget(at)
     expect rows[at + 1] == [
-      "{at + 1}",
+      "{table.rank(at)}",
       district.name.text,
       plain_money(budget.base),
       plain_money(budget.request),

@@ -27,7 +27,7 @@ pub fn encode(table: LevyTable) -> Text {
   for at, district in table.sheet.districts {
     money = Revenue.of(table, at)
     writer.write_row([
-      "{at + 1}",
+      "{table.ranks[at]}",
       district.name.text,
       plain_dollars(table.bases[at]),
       plain_dollars(district.request.units),

@@ -44,7 +44,7 @@ fn shortcuts(edit app: App) {
   if app.selected() is some(row) { row_shortcuts(edit app, row) }
   if ui.is_pressed(:char('c'), help: "cap & unit") { app.open_form(:limits) }
   if ui.is_pressed(:char('u'), help: "undo") { app.undo() }
-  if ui.is_pressed(:char('r')) { app.redo() }
+  if ui.is_pressed(:char('r'), help: "redo") { app.redo() }
   if ui.is_pressed(:char('q'), help: "quit") { ui.quit() }
 }
 
@@ -56,6 +56,7 @@ fn row_shortcuts(edit app: App, row: Size) {
       if ui.is_pressed(:char(' '), help: "areas") { app.open_checklist(:areas_of(row)) }
       if ui.is_pressed(:char('['), help: "trim sooner") { app.move_district(:sooner) }
       if ui.is_pressed(:char(']'), help: "trim later") { app.move_district(:later) }
+      if ui.is_pressed(:char('s'), help: "share rank") { app.toggle_sharing() }
     }
     :areas => if ui.is_pressed(:char(' '), help: "districts") {
       app.open_checklist(:districts_over(row))

@@ -213,6 +213,7 @@ const key_choices = [
   "r",
   "[",
   "]",
+  "s",
   " ",
   "\r",
   "\t",
