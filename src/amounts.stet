@@ -8,6 +8,7 @@ pub type Dollars = Decimal(2)
 pub type Mills = Decimal(6)
 pub type Usd = Dollars where 0 <= it <= 999_999_999_999.99
 pub type Cap = Mills where 0 <= it <= 1000
+pub type ProtectedRate = Mills where 0 <= it <= 1000  // Zero means none.
 pub type Unit = Mills where 0 < it <= 1000
 
 // What's worked out from it. A large request on a tiny area needs a rate too large for an Int.

@@ -53,13 +53,16 @@ pub type Sketch = small(SmallSketch) | any_size(seed: u64)
 pub fn Sketch.worksheet(self) -> Worksheet {
   var sheet = @plain_worksheet()
   match self {
-    :small(small) => for at in 1..sheet.districts.size {
-      if small.districts[at].joins_above { sheet.toggle_sharing(at) }
+    :small(small) => for at, district in small.districts[..sheet.districts.size] {
+      if at > 0 and district.joins_above { sheet.toggle_sharing(at) }
+      if district.protected is some(steps) { sheet.protect(at, Mills.units(Int(steps) * 62_500)) }
     }
     :any_size(seed) => {
       var rng = random.new(~seed)
-      for at in 1..sheet.districts.size {
-        if rng.chance(0.5) { sheet.toggle_sharing(at) }
+      cap = sheet.cap?.units else most_millionths
+      for at in 0..sheet.districts.size {
+        if at > 0 and rng.chance(0.5) { sheet.toggle_sharing(at) }
+        if rng.chance(0.4) { sheet.protect(at, Mills.units(rng.between(0, cap))) }
       }
     }
   }
@@ -67,7 +70,7 @@ pub fn Sketch.worksheet(self) -> Worksheet {
   sheet
 }
 
-// The same county, with each district alone.
+// The same county, with each district alone and unprotected.
 pub fn Sketch.plain_worksheet(self) -> Worksheet {
   match self {
     :small(small) => small.worksheet()
@@ -84,7 +87,7 @@ pub data SmallSketch {
   districts: List<SketchDistrict>,
 }
 
-pub data SketchDistrict { request: u8, covers: [Bool; 5], joins_above: Bool }
+pub data SketchDistrict { request: u8, covers: [Bool; 5], joins_above: Bool, protected: u8? }
 
 pub table SketchUnit | unit: Unit {
   fine               | 0.001

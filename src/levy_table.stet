@@ -1,6 +1,6 @@
 // The rates that a worksheet comes to, and what each district raises with them.
 import ./amounts { Cents, Rate, Unit, Usd, rate_scale }
-import ./trimming { Trimmed, combined_from, round_down, was_full }
+import ./trimming { Outcome, Trimmed, combined_from, round_down }
 import ./worksheet { Area, District, Worksheet, are_ranks_of }
 
 // The lists have an item for each of the sheet's districts. A table holds its own worksheet, so it
@@ -13,6 +13,8 @@ pub type LevyTable {
   pub readonly bases: List<Cents>,
   // What the rate would be with no cap.
   pub readonly needed_rates: List<Rate>,
+  // How much of the needed rate is served before any district's unprotected part.
+  pub readonly protected_parts: List<Rate>,
   // The district's one rate, for all of its areas.
   pub readonly rates: List<Rate>,
   // If the district was cut, the area that forced it.
@@ -26,6 +28,15 @@ pub type LevyTable {
     is_rounded_down(@needed_rates[at], district.request.units, @bases[at], @sheet.unit.units)
   }
 
+  // It's the most whole units that pass neither the protected rate nor the needed one.
+  claim @protected_parts.size == @rates.size and every at, part in @protected_parts {
+    0
+        <= part
+        <= min(@sheet.districts[at].protected_rate.units, @needed_rates[at])
+        < part + @sheet.unit.units
+      and part % @sheet.unit.units == 0
+  }
+
   claim every at, rate in @rates {
     0 <= rate <= @needed_rates[at] and rate % @sheet.unit.units == 0
   }
@@ -37,24 +48,19 @@ pub type LevyTable {
     }
   }
 
-  // A district is cut only if an area of its own was full at its turn, and the first such is named.
-  claim every at, rate in @rates {
-    match @forced_by[at] {
-      none => rate == @needed_rates[at]
-      some(area) => rate < @needed_rates[at]
-        and @sheet.districts[at].areas.has(area)
-        and @sheet.cap is some(cap)
-        and was_full(
-          area, at, @sheet.districts, @ranks, @needed_rates, @rates, cap.units, @sheet.unit.units,
-        )
-        and every other in @sheet.districts[at].areas {
-          other >= area
-            or not was_full(
-              other, at, @sheet.districts, @ranks, @needed_rates, @rates, cap.units,
-              @sheet.unit.units,
-            )
-        }
-    }
+  claim every at, rate in @rates { (@forced_by[at] is none) == (rate == @needed_rates[at]) }
+  claim match @sheet.cap {
+    some(cap) => Outcome {
+      districts: @sheet.districts,
+      ranks: @ranks,
+      protected: @protected_parts,
+      needed: @needed_rates,
+      cap: cap.units,
+      unit: @sheet.unit.units,
+      rates: @rates,
+      forced_by: @forced_by,
+    }.follows_turns()
+    none => @rates == @needed_rates
   }
 
 spec fn base_of(district: District, areas: [Area]) -> Int {
@@ -77,9 +83,14 @@ pub fn LevyTable.of(take sheet: Worksheet) -> LevyTable {
     bases.size,
     at => needed_rate(sheet.districts[at].request, bases[at], sheet.unit),
   )
+  protected_parts = List.filled_by(
+    bases.size,
+    at => min(round_down(sheet.districts[at].protected_rate.units, sheet.unit), needed_rates[at]),
+  )
   trimmed = match sheet.cap {
-    some(cap) =>
-      trimming.trim(sheet.districts, ranks, sheet.areas.size, needed_rates, cap, sheet.unit)
+    some(cap) => trimming.trim(
+      sheet.districts, ranks, sheet.areas.size, protected_parts, needed_rates, cap, sheet.unit,
+    )
     none => Trimmed { rates: needed_rates, forced_by: List.filled(bases.size, none) }
   }
 
@@ -88,18 +99,21 @@ pub fn LevyTable.of(take sheet: Worksheet) -> LevyTable {
     ranks,
     bases,
     needed_rates,
+    protected_parts,
     rates: trimmed.rates,
     forced_by: trimmed.forced_by,
   }
 }
 
-// No district is cut for an area where one of an earlier rank still collects anything.
+// No district is cut for an area where one of an earlier rank keeps more than its protected part,
+// or loses any of its own protected part while that one keeps anything.
 pub proof fn nobody_is_cut_out_of_turn(table: LevyTable, earlier: Size, cut: Size, area: Size) {
   require earlier < cut < table.rates.size and table.forced_by[cut] == some(area)
   require table.ranks[earlier] < table.ranks[cut]
   require table.sheet.districts[earlier].areas.has(area)
 
-  claim table.rates[earlier] == 0
+  claim table.rates[earlier] <= table.protected_parts[earlier]
+  claim if table.rates[cut] < table.protected_parts[cut] { table.rates[earlier] == 0 }
 }
 
 fn tax_base(district: District, areas: [Area]) -> Cents {

@@ -105,7 +105,7 @@ fn is_over(sheet: Worksheet, rates: [Rate], district: Size, limit: Rate) -> Bool
   )
 }
 
-test "with no shared rank, the rates match trimming by hand, and the tightest area is named" (
+test "with no sharing or protection, the rates and named areas match trimming by hand" (
   sketch: Sketch,
 ) {
   sheet = sketch.plain_worksheet()
@@ -134,6 +134,27 @@ test "a cut is shared in a rank, and names the area that was full at its turn" {
   )
   table = LevyTable.of(with_sharing(sheet, [1, 2]))
   expect table.rates == [4 * mill, 6 * mill, 6 * mill] and table.forced_by == [1, 0, 1]
+}
+
+test "protected parts are served in the order too, and shared in a rank" {
+  var sheet =
+    county(10, [("Town", 100_000_000)], [("Fire", 800_000, [0]), ("School", 900_000, [0])])
+  sheet.protect(0, 6)
+  sheet.protect(1, 7)
+  expect LevyTable.of(sheet).rates == [3 * mill, 7 * mill]
+  expect LevyTable.of(with_sharing(sheet, [1])).rates == [4_615_000, 5_385_000]
+  sheet.cap = none
+  expect LevyTable.of(sheet).rates == [8 * mill, 9 * mill]
+}
+
+test "a protected part is rounded down, and is never more than is needed" {
+  var sheet = small_county(9)
+  sheet.protect(0, 1.0009)
+  sheet.protect(1, 1000)
+  sheet.protect(2, 0.0009)
+  table = LevyTable.of(sheet)
+  expect table.protected_parts == [1 * mill, 5 * mill, 0]
+  expect table.rates == [1 * mill, 5 * mill, 3 * mill] and table.forced_by == [0, none, 0]
 }
 
 test "a billion units are shared at once, and the odd one goes to the last" {

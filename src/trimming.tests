@@ -6,38 +6,47 @@ import ./counties { Sketch, named }
 import ./levy_table { LevyTable }
 import ./worksheet { Area, Worksheet }
 
-fn handed_out_singly(sheet: Worksheet, parts: [Rate], cap: Rate) -> Trimmed {
+fn handed_out_singly(sheet: Worksheet, needed: [Rate], cap: Rate) -> Trimmed {
   unit = sheet.unit.units
-  var rates = List.filled(parts.size, Rate(0)), forced_by = List<Size?>.filled(parts.size, none)
-  var combined = List.filled(sheet.areas.size, Rate(0))
-  var ranks = List<List<Size>>()
+  var ranks = List<List<Size>>(), protected = List<Rate>(), unprotected = List<Rate>()
   for at, district in sheet.districts {
     if district.joins_above { ranks[ranks.size - 1].push(at) } else { ranks.push([at]) }
+    protected.push(min(Rate(district.protected_rate.units / unit * unit), needed[at]))
+    unprotected.push(needed[at] - protected[at])
   }
 
-  for rank in ranks.reversed() {
-    loop {
-      var next: Size? = none
-      for at in rank {
-        if forced_by[at] is not none or rates[at] == parts[at] { continue }
-        best = next else at
-        if (rates[at] + unit) * parts[best] <= (rates[best] + unit) * parts[at] { next = at }
-      }
-
-      at = next else break
-      for area in reverse 0..combined.size {
-        if combined[area] + unit > cap and sheet.districts[at].areas.has(area) {
-          forced_by[at] = area
+  var rates = List.filled(needed.size, Rate(0)), forced_by = List<Size?>.filled(needed.size, none)
+  var combined = List.filled(sheet.areas.size, Rate(0))
+  for parts in [protected, unprotected] {
+    var given = List.filled(needed.size, Rate(0))
+    for rank in ranks.reversed() {
+      while next_turn(rank.filter(at => forced_by[at] is none), given, parts, unit) is some(at) {
+        for area in reverse 0..combined.size {
+          if combined[area] + unit > cap and sheet.districts[at].areas.has(area) {
+            forced_by[at] = area
+          }
         }
-      }
 
-      if forced_by[at] is not none { continue }
-      rates[at] += unit
-      for area in sheet.districts[at].areas { combined[area] += unit }
+        if forced_by[at] is not none { continue }
+        given[at] += unit
+        rates[at] += unit
+        for area in sheet.districts[at].areas { combined[area] += unit }
+      }
     }
   }
 
   Trimmed { rates, forced_by }
+}
+
+fn next_turn(uncut: [Size], given: [Rate], parts: [Rate], unit: Int) -> Size? {
+  var next: Size? = none
+  for at in uncut {
+    if given[at] == parts[at] { continue }
+    best = next else at
+    if (given[at] + unit) * parts[best] <= (given[best] + unit) * parts[at] { next = at }
+  }
+
+  next
 }
 
 fn compare(sheet: Worksheet) {
@@ -79,6 +88,7 @@ fn crowded_county(seed: u64) -> Worksheet {
     )
     for area in covered { sheet.set_coverage(at, area, true) }
     if at > 0 and rng.chance(0.75) { sheet.toggle_sharing(at) }
+    if rng.chance(0.4) { sheet.protect(at, Mills.units(rng.between(1, 24) * 500_000)) }
   }
 
   sheet

@@ -1,7 +1,7 @@
 // All that the clerk enters, and the changes that she can make to it.
 //
 // A district or a home refers to an area by its position in `areas`.
-import ./amounts { Cap, Unit, Usd }
+import ./amounts { Cap, ProtectedRate, Unit, Usd }
 import ./names { Name }
 
 pub data District {
@@ -10,6 +10,7 @@ pub data District {
   areas: Set<Size> = Set(),
   // Whether it's in the same rank as the district above it.
   joins_above: Bool = false,
+  protected_rate: ProtectedRate = 0,
 }
 
 pub data Area { name: Name, value: Usd }
@@ -51,6 +52,8 @@ pub fn Refusal.message(self) -> Text {
 }
 
 pub fn Worksheet.new() -> Worksheet { Worksheet {} }
+
+pub fn District.is_protected(self) -> Bool { @protected_rate > 0 }
 
 // Returns the positions of the districts that cover an area, in the order of trimming.
 pub fn Worksheet.districts_over(self, area: Size) -> List<Size> {
@@ -183,6 +186,18 @@ pub spec fn differs_only_in_coverage(before: Worksheet, after: Worksheet) -> Boo
 
 pub spec fn differs_only_in_areas(before: District, after: District) -> Bool {
   identical(after, District { ..before, areas: after.areas })
+}
+
+pub fn Worksheet.protect(edit self, at: Size, protected_rate: ProtectedRate) {
+  require at < @districts.size
+
+  claim identical(self, Worksheet { ..old self, districts: @districts })
+  claim identical(@districts, (old @districts).with_item_at(at, District {
+    ..(old @districts)[at],
+    protected_rate,
+  }))
+
+  @districts[at].protected_rate = protected_rate
 }
 
 // Joins a district's rank to the one above, or splits the rank there if they're one already.

@@ -2,7 +2,7 @@
 // read is entered again through the worksheet's own methods.
 import json { Json }
 import unicode
-import ./amounts { Cap, Unit, Usd }
+import ./amounts { Cap, ProtectedRate, Unit, Usd }
 import ./names { Name }
 import ./worksheet { Area, Home, Refusal, Worksheet }
 
@@ -17,7 +17,14 @@ data Saved {
 data SavedArea { name: Text, value: Usd }
 
 // A district with no rank starts a new one.
-data SavedDistrict { name: Text, rank: Int?, request: Usd, areas: List<Text> }
+data SavedDistrict {
+  name: Text,
+  rank: Int?,
+  request: Usd,
+  protected_rate: ProtectedRate?,
+  areas: List<Text>,
+}
+
 data SavedHome { name: Text, value: Usd, area: Text }
 
 Saved is Json { is_saved = true }
@@ -37,6 +44,7 @@ pub fn encode(sheet: Worksheet) -> Text {
         name: district.name.text,
         rank: if has_shared_rank { ranks[at] } else { none },
         request: district.request,
+        protected_rate: if district.is_protected() { district.protected_rate } else { none },
         areas: district.areas.keys().sorted().map(area => sheet.areas[area].name.text),
       }
     }),
@@ -74,6 +82,7 @@ fn enter(saved: Saved) -> Worksheet {
   for at, district in saved.districts {
     sheet.put_district(none, read_name(district.name), district.request)
     for area in district.areas { sheet.set_coverage(at, find_area(positions, area), true) }
+    if district.protected_rate is some(rate) { sheet.protect(at, rate) }
     rank = read_rank(district, last_rank)
     if rank == last_rank { sheet.toggle_sharing(at) }
     last_rank = rank

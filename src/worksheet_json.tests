@@ -71,6 +71,18 @@ test "a file with a rank that's out of order, or isn't a whole number, is refuse
   expect decode(ranked_file(["1", each("1.5", `"1"`, "true")])) fails Invalid { .. }
 }
 
+test "a protected rate is saved if there is one, and a file with an invalid one is refused" {
+  var sheet = small_county(16)
+  expect not encode(sheet).contains("protected")
+  expect decode(example).districts.all(district => not district.is_protected())
+
+  sheet.protect(1, 0.5009)
+  expect decode(encode(sheet)) == sheet
+  expect decode(encode(sheet).replace("0.500900", each("0", "null"))) == small_county(16)
+  edited = encode(sheet).replace("0.500900", each("-1", "1000.000001", "0.1234567", "true"))
+  expect decode(edited) fails Invalid { reason } and reason.contains("districts[1].protected_rate")
+}
+
 test "a misspelled cap isn't taken for no cap" {
   expect reason_after(`"cap"`, `"cpa"`).contains("isn't known")
 }
