@@ -29,6 +29,8 @@ pub fn read_usd(typed: Str) -> Usd? {
 
 pub fn read_cap(typed: Str) -> Cap? { Cap.of(try read_mills(typed)) }
 
+pub fn read_protected_rate(typed: Str) -> ProtectedRate? { ProtectedRate.of(try read_mills(typed)) }
+
 pub fn read_unit(typed: Str) -> Unit? { Unit.of(try read_mills(typed)) }
 
 // A comma in a rate, as in 1,000 or 0,001, is too likely to be meant as a decimal point.

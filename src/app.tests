@@ -1,5 +1,5 @@
 // Makes generated changes with the keys, and compares the worksheet with a plain model after each.
-import ./amounts { Cap, Unit, Usd }
+import ./amounts { Cap, ProtectedRate, Unit, Usd }
 import ./clerks { Clerk, clear, down, escape }
 import ./counties { Sketch }
 import ./worksheet_json
@@ -8,8 +8,14 @@ import ./worksheet_json
 data Model { cap: Cap?, unit: Unit, lists: [List<Entry>; 3] }
 
 // A row of any tab. A district has any number of areas, a home has one, and an area has none.
-// Only a district has a rank.
-data Entry { name: Text, amount: Usd, areas: Set<Text> = Set(), rank: Int = 0 }
+// Only a district has a rank or a protected rate.
+data Entry {
+  name: Text,
+  amount: Usd,
+  areas: Set<Text> = Set(),
+  rank: Int = 0,
+  protected: ProtectedRate = 0,
+}
 
 const districts = 0
 const areas = 1
@@ -27,6 +33,7 @@ fn Model.of(sheet: Worksheet) -> Model {
         amount: sheet.districts[at].request,
         areas: Set.of(sheet.districts[at].areas.map(area => names[area])),
         rank: ranks[at],
+        protected: sheet.districts[at].protected_rate,
       }),
       sheet.areas.map(area => Entry { name: area.name.text, amount: area.value }),
       sheet.homes.map(home => Entry {
@@ -55,6 +62,7 @@ type Change =
   | toggle(district: u8, area: u8, is_from_area: Bool)
   | move(district: u8, is_later: Bool)
   | share(district: u8)
+  | protect(district: u8, ProtectedRate?)
   | set_limits(Cap?, Unit)
 
 type Step = change(Change) | undo | redo
@@ -103,6 +111,11 @@ fn Model.make(edit self, change: Change) -> Text {
       }
 
       "{select(districts, at)}s"
+    }
+    :protect(row, rate) => {
+      at = @row(districts, row) else return ""
+      @lists[districts][at].protected = rate else 0
+      "{select(districts, at)}p{clear}{rate?.text() else ""}\r"
     }
     :set_limits(cap, unit) => {
       (@cap, @unit) = (cap, unit)
@@ -227,6 +240,7 @@ test "any row's form or checklist opens with what it has, so accepting it change
   for list, entries in Model.of(sheet).lists {
     for row in 0..entries.size {
       _ = clerk.press("{select(list, row)}e\r\r")
+      if list == districts { _ = clerk.press("p\r") }
 
       // With no districts there's no checklist, and the Enter would open a form.
       if list != homes and not sheet.districts.is_empty() { _ = clerk.press(" \r") }

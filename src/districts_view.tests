@@ -1,6 +1,6 @@
 // Shared ranks and protected rates, as the clerk enters and reads them at 80 by 24.
 import csv
-import ./clerks { Clerk, down }
+import ./clerks { Clerk, clear, down, escape }
 import ./counties { county }
 import ./rates_csv
 import ./worksheet_json
@@ -9,6 +9,8 @@ const cedar: [u8] = embed "../examples/cedar-county.json"
 const first_row = "\x1b[H"
 
 fn select(row: Int) -> Text { "1{first_row}{down.repeat(row)}" }
+
+fn protect(row: Int, rate: Str) -> Text { "{select(row)}p{clear}{rate}\r" }
 
 // Types the keys, and returns the screen as one line, so that it doesn't matter where a sentence
 // wraps.
@@ -45,11 +47,11 @@ test "s shares the example's cut between the Library and Valley Fire, and then s
   expect clerk.rates() == "0.000 1.446 4.816 4.104 10.992 12.292 3.946"
 }
 
-test "s is refused on the first row, and does nothing on another tab" {
+test "s is refused on the first row, and neither s nor p works on another tab" {
   var clerk = Clerk(worksheet_json.decode(cedar))
   expect clerk.press("s").has("The first district has no rank above it to share.")
-  _ = clerk.press("{down}2{down}s3{down}s")
-  expect clerk.app.revision == 0
+  _ = clerk.press("{down}2{down}sp3{down}sp")
+  expect clerk.app.revision == 0 and clerk.app.dialog is :closed
 }
 
 test "an explanation names just those of the rank that cover the named area" {
@@ -64,4 +66,51 @@ test "an explanation names just those of the rank that cover the named area" {
   expect screen.contains("keep West within the cap. Shares its rank there with Port.")
   expect clerk.read(down).contains("keep East within the cap. Shares its rank there with Fire.")
   expect clerk.read(down).contains("keep West within the cap. Shares its rank there with Fire.")
+}
+
+test "a protected rate comes before the rest of the rank's, and survives undo, redo and a new name" {
+  var clerk = Clerk(worksheet_json.decode(cedar))
+  for (keys, rates) in [
+    ("{down}s{protect(0, "0.5")}", "0.570 0.876"),
+    ("u", "0.369 1.077"),
+    ("r", "0.570 0.876"),
+    ("e{clear}Reading Room\r\r", "0.570 0.876"),
+  ] {
+    _ = clerk.press(keys)
+    expect clerk.rates().starts_with(rates)
+  }
+
+  expect clerk.exported("District")[0] == "Reading Room"
+}
+
+test "a protected rate passes the cut to later districts, and blank or zero ends that" {
+  var clerk = Clerk(worksheet_json.decode(cedar))
+  _ = clerk.press(protect(0, "0.5009"))
+  expect clerk.rates().starts_with("0.500 0.946 4.816")
+  expect clerk.read(protect(0, "0.9")).contains("Loses nothing to the cap")
+  expect clerk.rates().starts_with("0.652 0.794 4.816") and clerk.exported("Note")[0] == ""
+  _ = clerk.press(protect(0, "0.5") + protect(1, "1.5"))
+  expect clerk.rates().starts_with("0.500 1.500 4.262")
+
+  nothing = each("", " ", "0", "0.000")
+  _ = clerk.press(protect(0, nothing) + protect(1, nothing))
+  expect clerk.app.table.sheet == worksheet_json.decode(cedar)
+}
+
+test "the form refuses a protected rate that's out of range or has too many places" {
+  var clerk = Clerk(worksheet_json.decode(cedar))
+  screen = clerk.read(protect(0, each("-1", "1000.000001", "0.1234567", "0,5", "x")))
+  expect screen.contains("Enter a rate from 0 to 1000")
+  _ = clerk.press(escape)
+  expect clerk.app.dialog is :closed and clerk.app.revision == 0
+  _ = clerk.press(protect(0, "1000"))
+  expect clerk.app.table.sheet.districts[0].protected_rate == 1000
+}
+
+test "the key help shows s, p and r" {
+  var clerk = Clerk(worksheet_json.decode(cedar))
+  expect clerk.press("")[22..] == [
+    "a add e edit d delete space areas [ trim sooner ] trim later s share rank",
+    "p protect c cap & unit u undo r redo q quit",
+  ]
 }

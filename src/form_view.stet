@@ -5,7 +5,7 @@ import ./cells
 import ./forms { Form, Subject }
 import ./worksheet { Worksheet }
 
-table captions(subject: Subject) -> (Str, [Str; 2]) {
+table captions(subject: Subject) -> (Str, List<Str>) {
   :district(none) => ("New district", ["Name", "Request, $"])
   :district(_)    => ("Change the district", ["Name", "Request, $"])
   :area(none)     => ("New area", ["Name", "Taxable value, $"])
@@ -13,6 +13,7 @@ table captions(subject: Subject) -> (Str, [Str; 2]) {
   :home(none)     => ("New sample home", ["Name", "Taxable value, $"])
   :home(_)        => ("Change the sample home", ["Name", "Taxable value, $"])
   :limits         => ("Limits, in dollars per $1,000 of value", ["Combined cap", "Round down to"])
+  :protection(_)  => ("Protection, in dollars per $1,000 of value", ["Protected rate"])
 }
 
 const field_names = ["first", "second"]
@@ -34,13 +35,13 @@ pub fn show(edit app: App) {
 }
 
 // Returns true when Enter is pressed in the last field.
-fn fields(edit form: Form, labels: [Str; 2]) -> Bool {
+fn fields(edit form: Form, labels: [Str]) -> Bool {
   var is_done = false
-  for at, name in field_names {
+  for at, label in labels {
     ui.row(() => {
-      ui.label(labels[at], width: :fixed(label_width))
-      if ui.text_input(name, edit form.fields[at]) {
-        if field_names.get(at + 1) is some(next) { ui.focus(next) } else { is_done = true }
+      ui.label(label, width: :fixed(label_width))
+      if ui.text_input(field_names[at], edit form.fields[at]) {
+        if at + 1 < labels.size { ui.focus(field_names[at + 1]) } else { is_done = true }
       }
     })
   }

@@ -1,13 +1,13 @@
 // What's typed into a form, and how it's checked and entered in the worksheet.
-import ./amounts { Usd, dollars, mills }
+import ./amounts { ProtectedRate, Usd, dollars, mills }
 import ./names { Name }
 import ./worksheet { Area, District, Home, Worksheet, with_row }
 
 // A position is the row that's being changed, or none for a new one.
-pub type Subject = district(Size?) | area(Size?) | home(Size?) | limits
+pub type Subject = district(Size?) | area(Size?) | home(Size?) | limits | protection(district: Size)
 
-// Every form has two fields. A home's also has a choice of area.
-pub data Form { subject: Subject, fields: [Text; 2], area: Size = 0, problem: Text = "" }
+// A home's form also has a choice of area.
+pub data Form { subject: Subject, fields: List<Text>, area: Size = 0, problem: Text = "" }
 
 pub data BadField { field: Size, message: Text }
 
@@ -28,10 +28,20 @@ pub fn Form.new(sheet: Worksheet, subject: Subject, area: Size) -> Form {
       cap = sheet.cap.map(cap => mills(cap.units, sheet.unit)) else ""
       Form { subject, fields: [cap, mills(sheet.unit.units, sheet.unit)] }
     }
+    :protection(at) => {
+      district = sheet.districts[at]
+      rate = if district.is_protected() {
+        mills(district.protected_rate.units, sheet.unit)
+      } else {
+        ""
+      }
+
+      Form { subject, fields: [rate] }
+    }
   }
 }
 
-fn filled(name: Name, amount: Usd) -> [Text; 2] { [name.text, dollars(amount.units)] }
+fn filled(name: Name, amount: Usd) -> List<Text> { [name.text, dollars(amount.units)] }
 
 // Returns the worksheet with the form entered in it.
 pub fn Form.entered_in(self, take sheet: Worksheet) -> Worksheet {
@@ -47,12 +57,16 @@ pub fn Form.entered_in(self, take sheet: Worksheet) -> Worksheet {
       :home(at) => result.homes
         == with_row(old sheet.homes, at, Home { name: @name(), value: @amount(), area: @area })
       :limits => result.cap == @cap() and result.unit == amounts.read_unit(@fields[1])
+      :protection(at) => identical(result.districts, with_row(old sheet.districts, at, District {
+        ..(old sheet.districts)[at],
+        protected_rate: @protected_rate(),
+      }))
     }
   }
 
   // Nothing else changes.
   claim if succeeds {
-    (@subject is :district(_) or identical(result.districts, old sheet.districts))
+    (@subject is :district(_) | :protection(_) or identical(result.districts, old sheet.districts))
       and (@subject is :area(_) or result.areas == old sheet.areas)
       and (@subject is :home(_) or result.homes == old sheet.homes)
       and (@subject is :limits or (result.cap == old sheet.cap and result.unit == old sheet.unit))
@@ -70,6 +84,7 @@ pub fn Form.entered_in(self, take sheet: Worksheet) -> Worksheet {
         message: "Enter a unit from 0.000001 to 1000, such as 0.001.",
       }
     }
+    :protection(at) => changed.protect(at, @protected_rate())
   }
 
   changed
@@ -93,4 +108,12 @@ fn Form.cap(self) -> amounts.Cap? {
     field: 0,
     message: "Enter a cap from 0 to 1000 with at most six places, or leave it blank.",
   })
+}
+
+fn Form.protected_rate(self) -> ProtectedRate {
+  if @fields[0].is_blank() { return 0 }
+  amounts.read_protected_rate(@fields[0]) else fail BadField {
+    field: 0,
+    message: "Enter a rate from 0 to 1000 with at most six places, or leave it blank.",
+  }
 }

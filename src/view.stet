@@ -57,6 +57,7 @@ fn row_shortcuts(edit app: App, row: Size) {
       if ui.is_pressed(:char('['), help: "trim sooner") { app.move_district(:sooner) }
       if ui.is_pressed(:char(']'), help: "trim later") { app.move_district(:later) }
       if ui.is_pressed(:char('s'), help: "share rank") { app.toggle_sharing() }
+      if ui.is_pressed(:char('p'), help: "protect") { app.open_form(:protection(row)) }
     }
     :areas => if ui.is_pressed(:char(' '), help: "districts") {
       app.open_checklist(:districts_over(row))

@@ -214,6 +214,8 @@ const key_choices = [
   "[",
   "]",
   "s",
+  "p",
+  "p\x151.5\r",
   " ",
   "\r",
   "\t",
@@ -244,5 +246,5 @@ test "whatever keys are pressed, undo leads back to the start and redo to the en
 test "a screen of any size can be drawn" (columns: u8, rows: u8, choice: u8) {
   var clerk = Clerk(small_county(16))
   clerk.session.resize((Int(columns), Int(rows) % 60))
-  _ = clerk.press(["1", "2", "3", "3e", " "][choice % 5])
+  _ = clerk.press(["1", "2", "3", "3e", " ", "p"][choice % 6])
 }
