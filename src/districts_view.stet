@@ -19,6 +19,7 @@ pub fn show(edit app: App) {
       number_column("Request"),
       number_column("Needed"),
       number_column("Rate"),
+      word_column(""),
       number_column("Shortfall"),
       word_column("Cause"),
     ]
@@ -29,6 +30,7 @@ pub fn show(edit app: App) {
 
   district = table.sheet.districts.get(app.district) else return
   ui.panel(district.name.text, height: :fixed(explanation_height), padding: (1, 0), () => {
+    if district.is_protected() { ui.text(protection(table, app.district)) }
     for sentence in explanation(table, app.district) { ui.text(sentence) }
   })
 }
@@ -42,6 +44,7 @@ fn row(table: LevyTable, at: Size) -> Row {
       dollars(district.request.units),
       mills(table.needed_rates[at], table.sheet.unit),
       mills(table.rates[at], table.sheet.unit),
+      if district.is_protected() { "P" } else { "" },
       dollars(Revenue.of(table, at).shortfall),
       cause(table, at),
     ],
@@ -69,6 +72,12 @@ fn cause(table: LevyTable, at: Size) -> Str {
 fn totals(table: LevyTable) -> Text {
   money = Totals.of(table)
   "In all, they raise ${dollars(money.raised)} and are short ${dollars(money.shortfall)}."
+}
+
+fn protection(table: LevyTable, at: Size) -> Text {
+  rate = mills(table.sheet.districts[at].protected_rate.units, table.sheet.unit)
+  below = if table.is_below_protection(at) { ", but cut below its protected rate" } else { "" }
+  "Protected at {rate}{below}."
 }
 
 fn explanation(table: LevyTable, at: Size) -> List<Text> {

@@ -1,6 +1,8 @@
 // Shared ranks and protected rates, as the clerk enters and reads them at 80 by 24.
 import csv
+import random
 import ./clerks { Clerk, clear, down, escape }
+import ./amounts { Mills }
 import ./counties { county }
 import ./rates_csv
 import ./worksheet_json
@@ -113,4 +115,70 @@ test "the key help shows s, p and r" {
     "a add e edit d delete space areas [ trim sooner ] trim later s share rank",
     "p protect c cap & unit u undo r redo q quit",
   ]
+}
+
+test "a protected rate is marked, explained and exported as it was entered" {
+  var clerk = Clerk(worksheet_json.decode(cedar))
+  screen = clerk.press(protect(0, "0.5009"))
+  expect screen[3..5] == [
+    "1 Library 610,000.00 0.652 0.500 P 142,325.00 CAP",
+    "2 Valley Fire 835,000.00 1.904 0.946 420,273.60 CAP",
+  ]
+  expect screen.has("Protected at 0.5009.") and not clerk.read(down).contains("Protected")
+  expect clerk.exported("Protected per $1000") == ["0.5009", "", "", "", "", "", ""]
+  expect clerk.exported("Note").all(note => not note.contains("below its protected rate"))
+}
+
+test "a district with nothing to tax is still said to be protected" {
+  var clerk = Clerk(county(10, [("Marsh", 0)], [("Fire", 1, [0]), ("Port", 1, [])]))
+  expect clerk.press(protect(each(0, 1), "2")).has("Protected at 2.000.")
+}
+
+// Returns the rows that are said to be below their protected rates, if the screen and export agree.
+fn Clerk.said_to_be_below(edit self) -> List<Int> {
+  var rows = List<Int>()
+  for row, note in @exported("Note") {
+    is_below = note.contains("below its protected rate")
+    expect @read(select(row)).contains("below its protected rate") == is_below
+    if is_below { rows.push(row) }
+  }
+
+  rows
+}
+
+test "a rate that's below its protected part is said to be" {
+  var clerk =
+    Clerk(county(10, [("Town", 100_000_000)], [("Fire", 800_000, [0]), ("School", 900_000, [0])]))
+  _ = clerk.press(protect(0, "6") + protect(1, "7"))
+  expect clerk.rates() == "3.000 7.000" and clerk.said_to_be_below() == [0]
+  _ = clerk.press("{select(1)}s")
+  expect clerk.rates() == "4.615 5.385" and clerk.said_to_be_below() == [0, 1]
+  _ = clerk.press("c{clear}\r\r")
+  expect clerk.rates() == "8.000 9.000" and clerk.said_to_be_below() == []
+}
+
+// Returns the words of the selected district's explanation.
+fn explanation_on(screen: [Text]) -> Text {
+  top = screen.find_last_where(line => line.starts_with("╭")) else panic("there's a panel")
+  screen[top + 1..].split_where(line => line.starts_with("╰"))[0].join(" ").trim()
+}
+
+test "the example's explanations fit whole, however it's ranked and protected" (seed: u64) {
+  var rng = random.new(seed), sheet = worksheet_json.decode(cedar)
+  sheet.unit = 0.000001
+  for _ in 0..20 { _ = sheet.move_district(rng.below(7), :later) }
+  for at in 0..7 {
+    if at > 0 and rng.chance(0.9) { sheet.toggle_sharing(at) }
+    if rng.chance(0.9) {
+      sheet.protect(at, Mills.units(rng.between(1, 1_000_000_000)))
+    }
+  }
+
+  var narrow = Clerk(sheet), wide = Clerk(sheet, (300, 24))
+  for row in 0..7 {
+    // With nothing to undo, u shows a notice, which takes a line too.
+    screen = narrow.press("{select(row)}u")
+    expect explanation_on(screen) == explanation_on(wide.press(select(row)))
+    expect screen[10].starts_with("In all")
+  }
 }

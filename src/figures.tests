@@ -45,6 +45,18 @@ fn LevyTable.rank(self, at: Size) -> Int {
   @sheet.districts[..at + 1].count(district => not district.joins_above)
 }
 
+// Returns the protected rate that was entered, or nothing.
+fn LevyTable.protection(self, at: Size) -> Text {
+  entered = @sheet.districts[at].protected_rate.units
+  if entered == 0 { "" } else { @shown(entered) }
+}
+
+// It was cut, and one more unit would still be within its protected rate.
+fn LevyTable.falls_below(self, at: Size) -> Bool {
+  @rates[at] < @needed_rates[at]
+    and @rates[at] + @sheet.unit.units <= @sheet.districts[at].protected_rate.units
+}
+
 fn LevyTable.name_and_rates(self, district: Size) -> Text {
   "{@sheet.districts[district].name.text} {@shown(@needed_rates[district])} {@shown(@rates[district])}"
 }
@@ -106,7 +118,8 @@ test "the Districts tab has every rate and shortfall, and their totals" (
       " rounding"
     }
 
-    rates = "{table.shown(table.needed_rates[at])} {table.shown(table.rates[at])}"
+    mark = if table.protection(at).is_empty() { "" } else { " P" }
+    rates = "{table.shown(table.needed_rates[at])} {table.shown(table.rates[at])}{mark}"
     shortfall = money(budget.request - budget.raised)
     rows.push(
       "{table.rank(at)} {district.name.text} {money(budget.request)} {rates} {shortfall}{cause}"
@@ -117,8 +130,14 @@ test "the Districts tab has every rate and shortfall, and their totals" (
 
   rows.push("In all, they raise ${money(raised)} and are short ${money(requested - raised)}.")
   selected = Int(choice) % table.rates.size
+  var sentences = table.explanation(selected)
+  if not table.protection(selected).is_empty() {
+    below = if table.falls_below(selected) { ", but cut below its protected rate" } else { "" }
+    sentences.insert(0, "Protected at {table.protection(selected)}{below}.")
+  }
+
   var clerk = Clerk(table.sheet, large_screen)
-  expect panels(clerk.press(down.repeat(selected))) == [rows, table.explanation(selected)]
+  expect panels(clerk.press(down.repeat(selected))) == [rows, sentences]
 }
 
 fn LevyTable.explanation(self, at: Size) -> List<Text> {
@@ -250,6 +269,7 @@ test "the export has every digit of each district's figures" (sketch: Sketch) {
   expect rows.size == 1 + table.rates.size
   for at, district in table.sheet.districts {
     budget = table.budget(at)
+    below = if table.falls_below(at) { ", below its protected rate" } else { "" }
     expect rows[at + 1] == [
       "{table.rank(at)}",
       district.name.text,
@@ -263,10 +283,11 @@ test "the export has every digit of each district's figures" (sketch: Sketch) {
       plain_money(budget.to_rounding),
       match table.forced_by[at] {
         some(area) if table.sheet.areas[area].value.units == 0 =>
-          "Cut by the cap in {table.sheet.areas[area].name.text}, which has no taxable value"
-        some(area) => "Cut by the cap in {table.sheet.areas[area].name.text}"
+          "Cut by the cap in {table.sheet.areas[area].name.text}, which has no taxable value{below}"
+        some(area) => "Cut by the cap in {table.sheet.areas[area].name.text}{below}"
         none => if budget.base == 0 { "No taxable value" } else { "" }
       },
+      table.protection(at),
     ]
   }
 }

@@ -105,6 +105,8 @@ pub fn LevyTable.of(take sheet: Worksheet) -> LevyTable {
   }
 }
 
+pub fn LevyTable.is_below_protection(self, at: Size) -> Bool { @rates[at] < @protected_parts[at] }
+
 // No district is cut for an area where one of an earlier rank keeps more than its protected part,
 // or loses any of its own protected part while that one keeps anything.
 pub proof fn nobody_is_cut_out_of_turn(table: LevyTable, earlier: Size, cut: Size, area: Size) {

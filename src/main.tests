@@ -265,7 +265,7 @@ test "a shared rank and a protected rate are there when the file is opened again
     first.type_text("\x1b[Bs\x1b[Ap0.5\re\x15Reading Room\r\rq")
     expect first.wait_for_exit(5s) == 0
     shown = screen(open("cedar.json")).words().list().join(" ")
-    expect shown.contains("1 Reading Room 610,000.00 0.652 0.570")
+    expect shown.contains("1 Reading Room 610,000.00 0.652 0.570 P")
     expect shown.contains("1 Valley Fire 835,000.00 1.904 0.876")
   })
 }

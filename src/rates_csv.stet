@@ -16,6 +16,7 @@ const header: List<Text> = [
   "Lost to cap",
   "Lost to rounding",
   "Note",
+  "Protected per $1000",
 ]
 
 // Excel misreads accented names unless the file begins with this.
@@ -38,6 +39,11 @@ pub fn encode(table: LevyTable) -> Text {
       plain_dollars(money.lost_to_cap),
       plain_dollars(money.lost_to_rounding),
       note(table, at),
+      if district.is_protected() {
+        mills(district.protected_rate.units, table.sheet.unit)
+      } else {
+        ""
+      },
     ])
   }
 
@@ -48,7 +54,8 @@ fn note(table: LevyTable, district: Size) -> Text {
   if table.forced_by[district] is some(area) {
     forcing = table.sheet.areas[area]
     no_value = if forcing.value == 0 { ", which has no taxable value" } else { "" }
-    return "Cut by the cap in {forcing.name.text}{no_value}"
+    below = if table.is_below_protection(district) { ", below its protected rate" } else { "" }
+    return "Cut by the cap in {forcing.name.text}{no_value}{below}"
   }
 
   if table.bases[district] == 0 { "No taxable value" } else { "" }

@@ -6,11 +6,11 @@ test "the export has each district's rate and shortfall" {
   sheet.put_district(none, named("Port"), 75)
   expect encode(LevyTable.of(sheet)).split_text("\r\n").list() == [
     "\u{feff}Trim order,District,Taxable value,Request,Needed per $1000,Rate per $1000,Raises,"
-      + "Shortfall,Lost to cap,Lost to rounding,Note",
-    "1,Fire,4000000.00,8000.00,2.000,1.000,4000.00,4000.00,4000.00,0.00,Cut by the cap in Village",
-    "2,Town,1000000.00,5000.00,5.000,5.000,5000.00,0.00,0.00,0.00,",
-    "3,School,6000000.00,60001.00,10.000,10.000,60000.00,1.00,0.00,1.00,",
-    "4,Port,0.00,75.00,0.000,0.000,0.00,75.00,0.00,0.00,No taxable value",
+      + "Shortfall,Lost to cap,Lost to rounding,Note,Protected per $1000",
+    "1,Fire,4000000.00,8000.00,2.000,1.000,4000.00,4000.00,4000.00,0.00,Cut by the cap in Village,",
+    "2,Town,1000000.00,5000.00,5.000,5.000,5000.00,0.00,0.00,0.00,,",
+    "3,School,6000000.00,60001.00,10.000,10.000,60000.00,1.00,0.00,1.00,,",
+    "4,Port,0.00,75.00,0.000,0.000,0.00,75.00,0.00,0.00,No taxable value,",
     "",
   ]
 }
