@@ -48,10 +48,18 @@ pub fn Form.entered_in(self, take sheet: Worksheet) -> Worksheet {
   // What was typed goes in the row that the form is about.
   claim if succeeds {
     match @subject {
-      :district(at) => identical(result.districts, with_row(old sheet.districts, at, match at {
-        some(row) => District { ..(old sheet.districts)[row], name: @name(), request: @amount() }
-        none => District { name: @name(), request: @amount() }
-      }))
+      :district(some(at)) => identical(
+        result.districts,
+        with_row(old sheet.districts, at, District {
+          ..(old sheet.districts)[at],
+          name: @name(),
+          request: @amount(),
+        }),
+      )
+      :district(none) => identical(
+        result.districts,
+        old sheet.districts + [District { name: @name(), request: @amount() }],
+      )
       :area(at) =>
         result.areas == with_row(old sheet.areas, at, Area { name: @name(), value: @amount() })
       :home(at) => result.homes

@@ -1,0 +1,688 @@
+// Why skipping turns gives the same result as taking each one. None of this is compiled.
+//
+// A round stays "in turn": whatever has happened so far came before the next turn of every district
+// that's still waiting. So when an area is found to be full, all of it was handed out earlier.
+part of trimming
+
+spec fn is_whole(rate: Int, unit: Int) -> Bool { unit > 0 and rate % unit == 0 }
+
+spec fn never_fall(ranks: [Int]) -> Bool {
+  every later, rank in ranks {
+    every earlier in 0..later { ranks[earlier] <= rank }
+  }
+}
+
+spec fn Round.last_turn(self, at: Int) -> Turn {
+  Turn { district: at, rank: @ranks[at], share: @shares[at], part: @parts[at] }
+}
+
+spec fn Round.next_turn(self, at: Int) -> Turn {
+  Turn { district: at, rank: @ranks[at], share: @shares[at] + @unit.units, part: @parts[at] }
+}
+
+spec fn Round.is_due(self, at: Int, level: Int, largest: Int) -> Bool {
+  @is_waiting(at) and (@shares[at] + @unit.units) * largest <= level * @parts[at]
+}
+
+spec fn Round.is_in_order(self, due: [Size]) -> Bool {
+  every later, at in due {
+    every earlier in 0..later {
+      due[earlier] != at and precedes(@next_turn(due[earlier]), @next_turn(at))
+    }
+  }
+}
+
+// The list has just those of a rank that are due by a level, in order.
+spec fn Round.has_due(self, due: [Size], start: Int, end: Int, level: Int, largest: Int) -> Bool {
+  (every at in due { start <= at < end and @is_due(at, level, largest) })
+    and (every at in start..end { not @is_due(at, level, largest) or due.has(at) })
+    and @is_in_order(due)
+}
+
+spec fn Round.may_gain(self, at: Int, amount: Int) -> Bool {
+  0 <= at < @shares.size
+    and @is_waiting(at)
+    and 0 <= amount <= @parts[at] - @shares[at]
+    and is_whole(amount, @unit.units)
+}
+
+// These districts make up one rank, and the later ranks have been served.
+spec fn Round.is_next_rank(self, start: Int, end: Int) -> Bool {
+  0 <= start < end <= @ranks.size and every at, rank in @ranks {
+    if at < start {
+      rank < @ranks[start]
+    } else if at < end {
+      rank == @ranks[start]
+    } else {
+      not @is_waiting(at)
+    }
+  }
+}
+
+spec fn Round.was_full(self, area: Size, at: Int) -> Bool {
+  area < @room.size and @room[area] < @unit.units and every other, district in @districts {
+    if district.areas.has(area) and @shares[other] > 0 {
+      precedes(@last_turn(other), @next_turn(at))
+    }
+  }
+}
+
+spec fn Round.is_first_full(self, area: Size, at: Int) -> Bool {
+  @districts[at].areas.has(area)
+    and @was_full(area, at)
+    and every other in @districts[at].areas { other >= area or not @was_full(other, at) }
+}
+
+spec fn Round.names_first_full_areas(self) -> Bool {
+  every at, forced in @forced_by {
+    if forced is some(area) { @is_first_full(area, at) }
+  }
+}
+
+spec fn Round.cuts_are_in_turn(self) -> Bool {
+  @names_first_full_areas() and every cut, forced in @forced_by {
+    every at in 0..@shares.size {
+      if forced is not none and @is_waiting(at) { precedes(@next_turn(cut), @next_turn(at)) }
+    }
+  }
+}
+
+spec fn Round.gifts_are_in_turn(self) -> Bool {
+  every served, share in @shares {
+    every at in 0..@shares.size {
+      if share > 0 and @is_waiting(at) { precedes(@last_turn(served), @next_turn(at)) }
+    }
+  }
+}
+
+spec fn Round.is_in_turn(self) -> Bool { @cuts_are_in_turn() and @gifts_are_in_turn() }
+
+spec fn Round.has_same_inputs(self, before: Round) -> Bool {
+  identical(@districts, before.districts)
+    and @ranks == before.ranks
+    and @parts == before.parts
+    and @unit == before.unit
+    and @room.size == before.room.size
+}
+
+// It's the same round later on: the room that's gone is in the shares, and nobody has started
+// again.
+spec fn Round.continues(self, before: Round) -> Bool {
+  @has_same_inputs(before)
+    and (every at in 0..@shares.size { not @is_waiting(at) or before.is_waiting(at) })
+    and every area, left in @room {
+      left + combined_from(0, area, @districts, @shares)
+        == before.room[area] + combined_from(0, area, @districts, before.shares)
+    }
+}
+
+spec fn Round.has_given(self, before: Round, at: Int, amount: Int) -> Bool {
+  @has_same_inputs(before)
+    and @forced_by == before.forced_by
+    and 0 <= at < @shares.size
+    and (every other, share in @shares {
+      share == before.shares[other] + if other == at { amount } else { 0 }
+    })
+    and every area, left in @room {
+      left == before.room[area] - if @districts[at].areas.has(area) { amount } else { 0 }
+    }
+}
+
+// It's a round that began with these, and has no turns left.
+spec fn Round.is_over(
+  self,
+  districts: [District],
+  ranks: [Int],
+  parts: [Rate],
+  unit: Unit,
+  room: [Rate],
+) -> Bool {
+  identical(@districts, districts)
+    and @ranks == ranks
+    and @parts == parts
+    and @unit == unit
+    and @room.size == room.size
+    and (every area, left in @room {
+      left == room[area] - combined_from(0, area, districts, @shares)
+    })
+    and (every at in 0..@shares.size { not @is_waiting(at) })
+    and @names_first_full_areas()
+}
+
+// Whole units
+
+proof fn whole_units_add(a: Int, b: Int, unit: Int) {
+  require a >= 0 and b >= 0 and is_whole(a, unit) and is_whole(b, unit)
+
+  claim is_whole(a + b, unit)
+}
+
+proof fn whole_units_differ(a: Int, b: Int, unit: Int) {
+  require 0 <= a <= b and is_whole(a, unit) and is_whole(b, unit)
+
+  claim is_whole(b - a, unit) and (a == b or a + unit <= b)
+}
+
+// The order of turns
+
+proof fn turns_are_ordered(a: Turn, b: Turn) {
+  claim not (precedes(a, b) and precedes(b, a))
+  claim a.district == b.district or precedes(a, b) or precedes(b, a)
+}
+
+proof fn turns_are_transitive(a: Turn, b: Turn, c: Turn) {
+  require a.part > 0 and b.part > 0 and c.part > 0
+
+  claim not precedes(a, c) or precedes(a, b) or precedes(b, c)
+}
+
+proof fn more_comes_later(earlier: Turn, turn: Turn, later: Turn) {
+  require later == Turn { ..turn, share: later.share }
+    and later.share >= turn.share
+    and earlier.part >= 0
+
+  claim if precedes(earlier, turn) { precedes(earlier, later) }
+}
+
+proof fn level_parts_turns(below: Turn, above: Turn, level: Int, largest: Int) {
+  require below.part > 0 and above.part > 0 and largest > 0 and below.rank == above.rank
+  require below.share * largest <= level * below.part and level * above.part < above.share * largest
+
+  claim precedes(below, above)
+}
+
+proof fn one_turn_to_a_level(share: Int, part: Int, level: Int, largest: Int, unit: Int) {
+  require unit > 0 and part <= largest and level * part < share * largest
+
+  claim (level + unit) * part < (share + unit) * largest
+}
+
+proof fn turns_can_be_sorted(round: Round, due: [Size]) {
+  require every at in due {
+    at < round.shares.size and round.is_waiting(at) and round.ranks[at] == round.ranks[due[0]]
+  }
+
+  claim is_strict_weak_order(due, (first, second) => round.goes_before(first, second))
+
+  prove every a in due {
+    every b in due {
+      round.goes_before(a, b) == precedes(round.next_turn(a), round.next_turn(b))
+    }
+  }
+
+  prove every a in due {
+    every b in due {
+      every c in due {
+        not precedes(round.next_turn(a), round.next_turn(c))
+          or precedes(round.next_turn(a), round.next_turn(b))
+          or precedes(round.next_turn(b), round.next_turn(c))
+      }
+    }
+  } by {
+    turns_are_transitive(round.next_turn(a), round.next_turn(b), round.next_turn(c))
+  }
+}
+
+proof fn sorted_turns_are_in_order(round: Round, due: [Size]) {
+  require every at in due {
+    at < round.shares.size and round.ranks[at] == round.ranks[due[0]]
+  }
+
+  require due.all_distinct(at => at)
+  require every later, at in due {
+    every earlier in 0..later { not round.goes_before(at, due[earlier]) }
+  }
+
+  claim round.is_in_order(due)
+
+  prove every later, at in due {
+    every earlier in 0..later {
+      due[earlier] != at and precedes(round.next_turn(due[earlier]), round.next_turn(at))
+    }
+  } by {
+    prove due[earlier] != at
+    prove not round.goes_before(due[later], due[earlier])
+    prove not precedes(round.next_turn(at), round.next_turn(due[earlier]))
+    turns_are_ordered(round.next_turn(at), round.next_turn(due[earlier]))
+  }
+}
+
+proof fn first_due_is_next(
+  round: Round,
+  due: [Size],
+  start: Int,
+  end: Int,
+  level: Int,
+  largest: Int,
+) {
+  require round.is_next_rank(start, end) and largest > 0
+  require due.size > 0 and round.has_due(due, start, end, level, largest)
+
+  claim every other in 0..round.shares.size {
+    if other != due[0] and round.is_waiting(other) {
+      precedes(round.next_turn(due[0]), round.next_turn(other))
+    }
+  } by {
+    if other < start {
+      prove round.ranks[other] < round.ranks[due[0]]
+    } else if due.find(other) is some(later) {
+      prove precedes(round.next_turn(due[0]), round.next_turn(due[later]))
+    } else {
+      level_parts_turns(round.next_turn(due[0]), round.next_turn(other), level, largest)
+    }
+  }
+}
+
+proof fn rest_are_due(
+  before: Round,
+  after: Round,
+  due: [Size],
+  start: Int,
+  end: Int,
+  level: Int,
+  largest: Int,
+) {
+  require before.is_next_rank(start, end) and after.has_same_inputs(before)
+  require due.size > 0
+    and before.has_due(due, start, end, level, largest)
+    and not after.is_due(due[0], level, largest)
+  require every other in 0..after.shares.size {
+    other == due[0]
+      or (after.shares[other] == before.shares[other]
+        and after.forced_by[other] == before.forced_by[other])
+  }
+
+  claim after.has_due(due[1..], start, end, level, largest)
+
+  prove every at in due[1..] { at != due[0] and after.next_turn(at) == before.next_turn(at) }
+  prove after.is_in_order(due[1..])
+}
+
+// The steps of a round
+
+proof fn giving_conserves_room(before: Round, after: Round, at: Int, amount: Int) {
+  require after.has_given(before, at, amount) and amount >= 0
+
+  claim after.continues(before)
+
+  prove every area in 0..after.room.size {
+    combined_from(0, area, after.districts, after.shares)
+      == combined_from(0, area, after.districts, before.shares)
+        + if after.districts[at].areas.has(area) { amount } else { 0 }
+  } by {
+    sum_differs_at(
+      range_list(0, after.districts.size),
+      at,
+      other => rate_in(area, other, after.districts, after.shares),
+      other => rate_in(area, other, after.districts, before.shares),
+    )
+  }
+}
+
+proof fn giving_keeps_cuts(before: Round, after: Round, at: Int, amount: Int) {
+  require after.has_given(before, at, amount)
+    and before.may_gain(at, amount)
+    and before.cuts_are_in_turn()
+
+  claim after.cuts_are_in_turn()
+
+  whole_units_differ(0, amount, after.unit.units)
+  prove every cut, forced in after.forced_by {
+    if forced is not none { precedes(after.next_turn(cut), after.next_turn(at)) }
+  } by {
+    more_comes_later(before.next_turn(cut), before.next_turn(at), after.next_turn(at))
+  }
+
+  prove every cut, forced in after.forced_by {
+    if forced is some(area) { after.is_first_full(area, cut) }
+  } by {
+    if forced is some(area) { giving_keeps_a_cut(before, after, at, amount, cut, area) }
+  }
+}
+
+// A unit that comes after a cut doesn't go in the area that was named, and doesn't count as having
+// filled another one in time.
+proof fn giving_keeps_a_cut(
+  before: Round,
+  after: Round,
+  at: Int,
+  amount: Int,
+  cut: Int,
+  area: Size,
+) {
+  require after.has_given(before, at, amount) and (amount == 0 or amount >= after.unit.units)
+  require 0 <= cut < after.shares.size and cut != at and before.is_first_full(area, cut)
+  require precedes(before.next_turn(cut), before.next_turn(at))
+
+  claim after.is_first_full(area, cut)
+
+  if amount > 0 {
+    more_comes_later(before.next_turn(cut), before.next_turn(at), after.last_turn(at))
+    turns_are_ordered(after.next_turn(cut), after.last_turn(at))
+  }
+
+  prove after.was_full(area, cut)
+  prove every other in after.districts[cut].areas {
+    if after.was_full(other, cut) { before.was_full(other, cut) }
+  }
+}
+
+proof fn giving_keeps_gifts(before: Round, after: Round, at: Int, amount: Int) {
+  require after.has_given(before, at, amount) and before.may_gain(at, amount)
+
+  claim if before.gifts_are_in_turn()
+      and (amount == 0 or every other in 0..after.shares.size {
+        if other != at and after.is_waiting(other) {
+          precedes(after.last_turn(at), after.next_turn(other))
+        }
+      }) {
+    after.gifts_are_in_turn()
+  }
+
+  prove precedes(after.last_turn(at), after.next_turn(at))
+  prove every served in 0..after.shares.size {
+    if precedes(before.last_turn(served), before.next_turn(at)) {
+      precedes(before.last_turn(served), after.next_turn(at))
+    }
+  } by {
+    more_comes_later(before.last_turn(served), before.next_turn(at), after.next_turn(at))
+  }
+}
+
+proof fn cutting_keeps_turns(before: Round, after: Round, at: Size, full: Size) {
+  require after.has_same_inputs(before)
+    and after.shares == before.shares
+    and after.room == before.room
+  require at < before.shares.size
+    and after.forced_by == before.forced_by.with_item_at(at, some(full))
+  require before.is_in_turn() and before.is_waiting(at)
+  require every other in 0..before.shares.size {
+    if other != at and before.is_waiting(other) {
+      precedes(before.next_turn(at), before.next_turn(other))
+    }
+  }
+
+  require before.districts[at].areas.has(full) and before.room[full] < before.unit.units
+  require every area in before.districts[at].areas {
+    area >= full or before.room[area] >= before.unit.units
+  }
+
+  claim after.is_in_turn() and after.continues(before)
+
+  prove after.is_first_full(full, at)
+  prove every cut, forced in before.forced_by {
+    if forced is some(area) { after.is_first_full(area, cut) }
+  }
+}
+
+// Levels
+
+spec fn Climb.share_at(self, at: Int, level: Int) -> Int {
+  exact = level * (@parts.get(at) else 0) / @largest
+  exact - exact % @unit.units
+}
+
+spec fn Climb.gain(self, at: Int, level: Int) -> Int {
+  max(@share_at(at, level) - (@shares.get(at) else 0), 0)
+}
+
+// The room that some districts would take up, in rising to a level.
+spec fn Climb.load(self, districts: [Size], level: Int) -> Int {
+  districts.sum(at => @gain(at, level))
+}
+
+// The map lists which of the first `count` districts cover each area.
+spec fn lists_districts(
+  covering: Map<Size, List<Size>>,
+  districts: [District],
+  count: Int,
+) -> Bool {
+  0 <= count <= districts.size
+    and (every area: Size {
+      (covering.get(area) else [])
+        == range_list(0, count).filter(at => districts[at].areas.has(area))
+    })
+    and every _, over in covering { over.size > 0 }
+}
+
+proof fn share_is_rounded_down(climb: Climb, at: Int, level: Int) {
+  require 0 <= at < climb.parts.size and level >= 0
+
+  claim climb.share_at(at, level) >= 0 and is_whole(climb.share_at(at, level), climb.unit.units)
+  claim climb.share_at(at, level) * climb.largest
+    <= level * climb.parts[at]
+    < (climb.share_at(at, level) + climb.unit.units) * climb.largest
+  claim if level <= climb.largest { climb.share_at(at, level) <= climb.parts[at] }
+}
+
+proof fn nothing_at_zero(climb: Climb, districts: [Size]) { claim climb.load(districts, 0) == 0 }
+
+proof fn gain_rises(climb: Climb, at: Int, low: Int, high: Int) {
+  require 0 <= at < climb.parts.size and 0 <= low <= high
+
+  claim climb.gain(at, low) <= climb.gain(at, high)
+}
+
+proof fn load_rises(climb: Climb, districts: [Size], low: Int, high: Int) {
+  require 0 <= low <= high and every at in districts { at < climb.parts.size }
+
+  claim climb.load(districts, low) <= climb.load(districts, high)
+
+  prove every at in districts { climb.gain(at, low) <= climb.gain(at, high) } by {
+    gain_rises(climb, at, low, high)
+  }
+
+  sum_le(districts, at => climb.gain(at, low), at => climb.gain(at, high))
+}
+
+proof fn gains_fit(
+  rank: [District],
+  covering: Map<Size, List<Size>>,
+  climb: Climb,
+  level: Int,
+  gains: [Rate],
+  room: [Rate],
+) {
+  require lists_districts(covering, rank, rank.size) and gains.size == rank.size
+  require every at, gain in gains { gain == climb.gain(at, level) }
+  require every area, over in covering {
+    area < room.size and climb.load(over, level) <= room[area]
+  }
+
+  require every left in room { left >= 0 }
+
+  claim every area, left in room { combined_from(0, area, rank, gains) <= left }
+
+  prove every area in 0..room.size {
+    combined_from(0, area, rank, gains) == climb.load(covering.get(area) else [], level)
+  } by {
+    filter_sum(
+      range_list(0, rank.size),
+      at => rank[at].areas.has(area),
+      at => climb.gain(at, level),
+    )
+    sum_same(
+      range_list(0, rank.size),
+      at => rate_in(area, at, rank, gains),
+      at => if rank[at].areas.has(area) { climb.gain(at, level) } else { 0 },
+    )
+    spec over = range_list(0, rank.size).filter(at => rank[at].areas.has(area))
+    prove (covering.get(area) else []) == over
+    prove combined_from(0, area, rank, gains) == over.sum(at => climb.gain(at, level))
+  }
+}
+
+proof fn first_rate_adds(at: Int, districts: [District], rates: [Rate]) {
+  require 0 <= at < districts.size and every rate in rates { rate >= 0 }
+
+  claim every area: Size {
+    combined_from(at, area, districts, rates)
+        == rate_in(area, at, districts, rates) + combined_from(at + 1, area, districts, rates)
+      and combined_from(at + 1, area, districts, rates) >= 0
+  }
+}
+
+// Each district of the rank that was below the level has risen to it.
+proof fn rising_keeps_turns(
+  before: Round,
+  after: Round,
+  start: Int,
+  end: Int,
+  level: Int,
+  largest: Int,
+) {
+  require after.continues(before)
+    and before.gifts_are_in_turn()
+    and before.is_next_rank(start, end)
+    and largest > 0
+  require every at, share in after.shares {
+    share == before.shares[at]
+      or (start <= at < end
+        and share > before.shares[at]
+        and share * largest <= level * after.parts[at])
+  }
+
+  require every at in start..end {
+    if after.is_waiting(at) { not after.is_due(at, level, largest) }
+  }
+
+  claim after.gifts_are_in_turn()
+
+  prove every served, share in after.shares {
+    every at in 0..after.shares.size {
+      if share > 0 and after.is_waiting(at) {
+        precedes(after.last_turn(served), after.next_turn(at))
+      }
+    }
+  } by {
+    if share == before.shares[served] {
+      more_comes_later(before.last_turn(served), before.next_turn(at), after.next_turn(at))
+    } else if at >= start {
+      level_parts_turns(after.last_turn(served), after.next_turn(at), level, largest)
+    }
+  }
+}
+
+// The two rounds together
+
+proof fn ranks_never_fall(districts: [District], ranks: [Int]) {
+  require are_ranks_of(districts, ranks)
+
+  claim never_fall(ranks)
+}
+
+// The outcome is what these two rounds came to, one after the other.
+spec fn Outcome.is_made_of(self, first: Round, second: Round) -> Bool {
+  identical(first.districts, @districts)
+    and identical(second.districts, @districts)
+    and first.ranks == @ranks
+    and second.ranks == @ranks
+    and first.parts == @protected
+    and first.unit.units == @unit
+    and second.unit.units == @unit
+    and first.room.size == second.room.size
+    and @rates.size == @needed.size == @forced_by.size == @districts.size
+    and (every at, rate in @rates {
+      rate == first.shares[at] + second.shares[at]
+        and if first.forced_by[at] is none {
+          first.shares[at] == @protected[at]
+            and second.parts[at] == @needed[at] - @protected[at]
+            and @forced_by[at] == second.forced_by[at]
+        } else {
+          second.parts[at] == 0 and @forced_by[at] == first.forced_by[at]
+        }
+    })
+    and every area, left in second.room {
+      left == first.room[area] - combined_from(0, area, @districts, second.shares)
+        and left == @cap - combined_from(0, area, @districts, @rates)
+    }
+}
+
+proof fn rates_add(districts: [District], first: [Rate], second: [Rate], both: [Rate]) {
+  require first.size == second.size == both.size
+    and every at, rate in both { rate == first[at] + second[at] }
+
+  claim every area: Size {
+    combined_from(0, area, districts, both)
+      == combined_from(0, area, districts, first) + combined_from(0, area, districts, second)
+  }
+}
+
+proof fn rate_is_within_sum(at: Int, area: Size, districts: [District], rates: [Rate]) {
+  require 0 <= at < districts.size == rates.size and every rate in rates { rate >= 0 }
+
+  claim rate_in(area, at, districts, rates) <= combined_from(0, area, districts, rates)
+
+  earlier_rates_add(0, at, area, districts, rates)
+  first_rate_adds(at, districts, rates)
+}
+
+// An area was full in the first round just if it ends up full with nothing from the second.
+proof fn full_in_first_round(outcome: Outcome, first: Round, second: Round, area: Size, at: Int) {
+  require outcome.is_made_of(first, second) and area < first.room.size
+  require 0 <= at < first.shares.size and first.forced_by[at] is not none
+
+  claim outcome.was_full(area, at) == first.was_full(area, at)
+
+  whole_units_differ(first.shares[at], first.parts[at], outcome.unit)
+  prove every other in 0..first.shares.size {
+    outcome.is_served_before(other, at)
+      == (second.shares[other] == 0 and precedes(first.last_turn(other), first.next_turn(at)))
+  }
+
+  if first.was_full(area, at) {
+    prove every other, district in outcome.districts {
+      if district.areas.has(area) { second.shares[other] == 0 }
+    } by {
+      rate_is_within_sum(other, area, outcome.districts, second.shares)
+      whole_units_differ(0, second.shares[other], outcome.unit)
+    }
+
+    prove combined_from(0, area, outcome.districts, second.shares) == 0
+    prove outcome.was_full(area, at)
+  } else if outcome.was_full(area, at) {
+    prove every other in 0..first.shares.size {
+      rate_in(area, other, outcome.districts, second.shares) == 0
+    }
+
+    prove combined_from(0, area, outcome.districts, second.shares) == 0
+    prove first.was_full(area, at)
+  }
+}
+
+proof fn full_in_second_round(outcome: Outcome, first: Round, second: Round, area: Size, at: Int) {
+  require outcome.is_made_of(first, second) and area < first.room.size
+  require 0 <= at < first.shares.size and first.forced_by[at] is none
+
+  claim outcome.was_full(area, at) == second.was_full(area, at)
+
+  prove every other in 0..first.shares.size {
+    outcome.is_served_before(other, at)
+      == (second.shares[other] == 0 or precedes(second.last_turn(other), second.next_turn(at)))
+  }
+}
+
+proof fn both_rounds_follow_turns(outcome: Outcome, first: Round, second: Round) {
+  require outcome.is_made_of(first, second)
+    and first.names_first_full_areas()
+    and second.names_first_full_areas()
+
+  claim outcome.follows_turns()
+
+  prove every at in 0..first.shares.size {
+    every area in outcome.districts[at].areas {
+      outcome.was_full(area, at)
+        == if first.forced_by[at] is none {
+          second.was_full(area, at)
+        } else {
+          first.was_full(area, at)
+        }
+    }
+  } by {
+    if first.forced_by[at] is none {
+      full_in_second_round(outcome, first, second, area, at)
+    } else {
+      full_in_first_round(outcome, first, second, area, at)
+    }
+  }
+}
