@@ -1,6 +1,6 @@
 // The rates that a worksheet comes to, and what each district raises with them.
 import ./amounts { Cents, Rate, Unit, Usd, rate_scale }
-import ./trimming { Outcome, Trimmed, combined_from, round_down }
+import ./trimming { Outcome, Trimmed, combined_from, is_tightest, round_down }
 import ./worksheet { Area, District, Worksheet, are_ranks_of }
 
 // The lists have an item for each of the sheet's districts. A table holds its own worksheet, so it
@@ -107,8 +107,8 @@ pub fn LevyTable.of(take sheet: Worksheet) -> LevyTable {
 
 pub fn LevyTable.is_below_protection(self, at: Size) -> Bool { @rates[at] < @protected_parts[at] }
 
-// No district is cut for an area where one of an earlier rank keeps more than its protected part,
-// or loses any of its own protected part while that one keeps anything.
+// No district is cut for an area where one of an earlier rank keeps more than its protected part.
+// If the cut reaches its own protected part, that one keeps nothing.
 pub proof fn nobody_is_cut_out_of_turn(table: LevyTable, earlier: Size, cut: Size, area: Size) {
   require earlier < cut < table.rates.size and table.forced_by[cut] == some(area)
   require table.ranks[earlier] < table.ranks[cut]
@@ -116,6 +116,80 @@ pub proof fn nobody_is_cut_out_of_turn(table: LevyTable, earlier: Size, cut: Siz
 
   claim table.rates[earlier] <= table.protected_parts[earlier]
   claim if table.rates[cut] < table.protected_parts[cut] { table.rates[earlier] == 0 }
+}
+
+// No district is cut while all of its areas have room for another unit.
+pub proof fn no_cut_is_needless(table: LevyTable, cut: Size) {
+  require cut < table.rates.size and table.rates[cut] < table.needed_rates[cut]
+
+  claim table.sheet.cap is some(cap) and any area in table.sheet.districts[cut].areas {
+    combined_from(0, area, table.sheet.districts, table.rates) + table.sheet.unit.units > cap.units
+  }
+}
+
+// No district is below its protected part while one in its named area is above its own.
+pub proof fn protected_parts_come_first(table: LevyTable, cut: Size, other: Size) {
+  require cut < table.rates.size and other < table.rates.size
+  require table.rates[cut] < table.protected_parts[cut]
+
+  claim table.forced_by[cut] is some(area)
+    and if table.sheet.districts[other].areas.has(area) {
+      table.rates[other] <= table.protected_parts[other]
+    }
+}
+
+// In the named area, no other of the rank keeps a larger fraction of that round's part than the cut
+// district would with one more unit.
+pub proof fn a_cut_is_shared_fairly(table: LevyTable, cut: Size, other: Size, area: Size) {
+  require cut < table.rates.size and other < table.rates.size and table.forced_by[cut] == some(area)
+  require table.ranks[other] == table.ranks[cut] and table.sheet.districts[other].areas.has(area)
+
+  spec protected = table.protected_parts
+  spec needed = table.needed_rates
+  spec one_more = table.rates[cut] + table.sheet.unit.units
+  claim if table.rates[cut] < protected[cut] {
+    table.rates[other] * protected[cut] <= one_more * protected[other]
+  } else {
+    (table.rates[other] - protected[other]) * (needed[cut] - protected[cut])
+      <= (one_more - protected[cut]) * (needed[other] - protected[other])
+  }
+
+  if table.sheet.cap is some(cap) {
+    trimming.earlier_turn_is_no_larger(table.outcome(cap.units), cut, other, area)
+  }
+}
+
+// With no shared rank and no protection, a district takes all the room that the later ones leave
+// it, and the area that's named is the one where they leave the least.
+pub proof fn a_plain_order_names_the_tightest_area(table: LevyTable, cut: Size, area: Size) {
+  require every district in table.sheet.districts {
+    not district.joins_above and not district.is_protected()
+  }
+
+  require cut < table.rates.size and table.forced_by[cut] == some(area)
+
+  claim table.sheet.cap is some(cap)
+    and combined_from(cut, area, table.sheet.districts, table.rates) + table.sheet.unit.units
+      > cap.units
+  claim is_tightest(area, cut, table.sheet.districts, table.rates)
+
+  if table.sheet.cap is some(cap) {
+    prove every later, rank in table.ranks { rank == later + 1 }
+    trimming.plain_order_names_tightest(table.outcome(cap.units), cut, area)
+  }
+}
+
+spec fn LevyTable.outcome(self, cap: Int) -> Outcome {
+  Outcome {
+    districts: @sheet.districts,
+    ranks: @ranks,
+    protected: @protected_parts,
+    needed: @needed_rates,
+    cap,
+    unit: @sheet.unit.units,
+    rates: @rates,
+    forced_by: @forced_by,
+  }
 }
 
 fn tax_base(district: District, areas: [Area]) -> Cents {

@@ -17,6 +17,16 @@ spec fn rate_in(area: Size, at: Int, districts: [District], rates: [Rate]) -> In
   }
 }
 
+// Of a district's areas, this one has the least room once that district and those after it have
+// their rates, or in a tie is the first.
+pub spec fn is_tightest(area: Size, at: Int, districts: [District], rates: [Rate]) -> Bool {
+  0 <= at < districts.size and every other in districts[at].areas {
+    combined_from(at, other, districts, rates) < combined_from(at, area, districts, rates)
+      or (combined_from(at, other, districts, rates) == combined_from(at, area, districts, rates)
+        and area <= other)
+  }
+}
+
 // What trimming started from and came to. Each list has an item for each district.
 pub spec data Outcome {
   districts: [District],

@@ -686,3 +686,131 @@ proof fn both_rounds_follow_turns(outcome: Outcome, first: Round, second: Round)
     }
   }
 }
+
+pub proof fn earlier_turn_is_no_larger(outcome: Outcome, cut: Size, other: Size, area: Size) {
+  spec protected = outcome.protected
+  spec needed = outcome.needed
+  spec rates = outcome.rates
+
+  require outcome.districts.size
+    == outcome.ranks.size
+    == protected.size
+    == needed.size
+    == rates.size
+    == outcome.forced_by.size
+  require outcome.follows_turns() and cut < rates.size and other < rates.size
+  require outcome.forced_by[cut] == some(area)
+    and outcome.districts[other].areas.has(area)
+    and outcome.ranks[other] == outcome.ranks[cut]
+  require 0 <= protected[cut] <= needed[cut] and 0 <= protected[other] <= needed[other]
+  require rates[cut] >= 0
+    and is_whole(rates[cut], outcome.unit)
+    and is_whole(protected[cut], outcome.unit)
+
+  spec one_more = rates[cut] + outcome.unit
+  claim if rates[cut] < protected[cut] {
+    rates[other] * protected[cut] <= one_more * protected[other]
+  } else {
+    (rates[other] - protected[other]) * (needed[cut] - protected[cut])
+      <= (one_more - protected[cut]) * (needed[other] - protected[other])
+  }
+
+  prove rates[other] <= 0 or outcome.is_served_before(other, cut)
+  if rates[cut] < protected[cut] { whole_units_differ(rates[cut], protected[cut], outcome.unit) }
+}
+
+// An order with no shared rank and no protection
+
+spec fn Outcome.is_plain(self) -> Bool {
+  @districts.size
+      == @ranks.size
+      == @protected.size
+      == @needed.size
+      == @rates.size
+      == @forced_by.size
+    and every at, rate in @rates {
+      @ranks[at] == at + 1
+        and @protected[at] == 0
+        and 0 <= rate <= @needed[at]
+        and is_whole(rate, @unit)
+    }
+}
+
+proof fn sum_is_whole(first: Int, area: Size, districts: [District], rates: [Rate], unit: Int) {
+  require 0 <= first <= districts.size and unit > 0
+  require every rate in rates { rate >= 0 and is_whole(rate, unit) }
+
+  claim combined_from(first, area, districts, rates) >= 0
+    and is_whole(combined_from(first, area, districts, rates), unit)
+
+  if first < districts.size {
+    sum_is_whole(first + 1, area, districts, rates, unit)
+    first_rate_adds(first, districts, rates)
+    whole_units_add(
+      rate_in(area, first, districts, rates),
+      combined_from(first + 1, area, districts, rates),
+      unit,
+    )
+  }
+}
+
+proof fn full_in_plain_order(outcome: Outcome, area: Size, at: Int) {
+  require outcome.is_plain()
+    and 0 <= at < outcome.rates.size
+    and outcome.rates[at] < outcome.needed[at]
+  require combined_from(0, area, outcome.districts, outcome.rates) <= outcome.cap
+
+  claim outcome.was_full(area, at)
+    == (combined_from(at, area, outcome.districts, outcome.rates) + outcome.unit > outcome.cap)
+
+  spec districts = outcome.districts
+  spec rates = outcome.rates
+  prove every other, rate in rates {
+    if rate > 0 { outcome.is_served_before(other, at) == (other >= at) }
+  }
+
+  if outcome.was_full(area, at) {
+    prove every earlier in 0..at { rate_in(area, earlier, districts, rates) == 0 }
+    prove combined_from(0, area, districts, rates) == combined_from(at, area, districts, rates)
+  } else if combined_from(at, area, districts, rates) + outcome.unit > outcome.cap {
+    earlier_rates_add(0, at, area, districts, rates)
+    prove every earlier in 0..at { rate_in(area, earlier, districts, rates) == 0 } by {
+      earlier_rates_add(0, earlier, area, districts, rates)
+      first_rate_adds(earlier, districts, rates)
+      earlier_rates_add(earlier + 1, at, area, districts, rates)
+      whole_units_differ(0, rates[earlier], outcome.unit)
+    }
+
+    prove outcome.was_full(area, at)
+  }
+}
+
+pub proof fn plain_order_names_tightest(outcome: Outcome, at: Size, area: Size) {
+  require outcome.is_plain() and outcome.follows_turns()
+  require at < outcome.rates.size
+    and outcome.rates[at] < outcome.needed[at]
+    and outcome.forced_by[at] == some(area)
+  require every other in outcome.districts[at].areas {
+    combined_from(0, other, outcome.districts, outcome.rates) <= outcome.cap
+  }
+
+  claim combined_from(at, area, outcome.districts, outcome.rates) + outcome.unit > outcome.cap
+  claim is_tightest(area, at, outcome.districts, outcome.rates)
+
+  spec districts = outcome.districts
+  spec rates = outcome.rates
+  spec most = combined_from(at, area, districts, rates)
+  full_in_plain_order(outcome, area, at)
+  sum_is_whole(at, area, districts, rates, outcome.unit)
+  prove every other in districts[at].areas {
+    combined_from(at, other, districts, rates) < most
+      or (combined_from(at, other, districts, rates) == most and area <= other)
+  } by {
+    full_in_plain_order(outcome, other, at)
+    earlier_rates_add(0, at, other, districts, rates)
+    sum_is_whole(at, other, districts, rates, outcome.unit)
+    if combined_from(at, other, districts, rates) > most {
+      whole_units_differ(most, combined_from(at, other, districts, rates), outcome.unit)
+    }
+  }
+}
