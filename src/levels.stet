@@ -31,18 +31,17 @@ fn Climb.highest_level(self, ceiling: Rate, covering: Map<Size, List<Size>>, roo
   claim every area, over in covering { @load(over, result) <= room[area] }
 
   var low: Rate = 0, high = ceiling, level = ceiling
-  prove every _, over in covering { @load(over, 0) == 0 } by { nothing_at_zero(self, over) }
 
-  // An area that has room at `high` has room below it too, so it needn't be looked at again.
+  // An area that has room at one level has room below it too, so it needn't be looked at again.
   var tight = covering.keys()
   loop {
     invariant 0 <= low <= level <= high <= ceiling
-    invariant every area in tight { covering.has(area) }
+
+    // Every area has room at `low`, and all but the tight ones have it at `high`.
     invariant every area, over in covering { @load(over, low) <= room[area] }
     invariant every area, over in covering { tight.has(area) or @load(over, high) <= room[area] }
 
     gains = @gains(level)
-    prove every _, over in covering { over.sum(at => gains[at]) == @load(over, level) }
     prove every _, over in covering { @load(over, level) <= @load(over, high) } by {
       load_rises(self, over, level, high)
     }

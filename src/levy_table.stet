@@ -174,7 +174,6 @@ pub proof fn a_plain_order_names_the_tightest_area(table: LevyTable, cut: Size, 
   claim is_tightest(area, cut, table.sheet.districts, table.rates)
 
   if table.sheet.cap is some(cap) {
-    prove every later, rank in table.ranks { rank == later + 1 }
     trimming.plain_order_names_tightest(table.outcome(cap.units), cut, area)
   }
 }

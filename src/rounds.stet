@@ -54,11 +54,10 @@ fn hand_out(districts: [District], ranks: [Int], parts: [Rate], unit: Unit, room
     room,
   }
 
-  spec fresh = round
-  prove every area in 0..room.size { combined_from(0, area, districts, round.shares) == 0 }
   var end = districts.size
   for start in reverse 0..districts.size {
-    invariant round.continues(fresh) and round.is_in_turn()
+    // Nothing has been handed out or cut ahead of its turn.
+    invariant round.is_in_turn()
     invariant start <= end <= districts.size and (start > 0 or end == 0)
     invariant every at in end..districts.size { not round.is_waiting(at) }
     invariant every at in start..end { ranks[at] == ranks[start - 1] }
@@ -146,7 +145,6 @@ fn Round.give_all(edit self, start: Size, gains: [Rate]) {
 
   spec rank = @districts[start..start + gains.size]
   for at, gain in gains {
-    invariant @continues(old self) and @cuts_are_in_turn() and @forced_by == old @forced_by
     invariant every other, share in @shares {
       share
         == (old @shares)[other] + if start <= other < start + at { gains[other - start] } else { 0 }
@@ -172,19 +170,13 @@ fn Round.take_turns(edit self, start: Size, end: Size, level: Rate, largest: Rat
   due = @due_in_order(start, end, next_level, largest)
   for done, at in due {
     invariant @continues(old self) and @is_in_turn()
+
+    // A district that has had its turn isn't due again, so the order of the rest still holds.
     invariant @has_due(due[done..], start, end, next_level, largest)
-    invariant every other in start..end { not @is_due(other, level, largest) }
 
     spec before = self
     proof first_due_is_next(self, due[done..], start, end, next_level, largest)
     @take_turn(at)
-    proof one_turn_to_a_level(
-      before.shares[at] + @unit.units,
-      @parts[at],
-      level,
-      largest,
-      @unit.units,
-    )
     proof rest_are_due(before, self, due[done..], start, end, next_level, largest)
   }
 }
@@ -224,10 +216,6 @@ fn Round.due_in_order(self, start: Size, end: Size, level: Rate, largest: Rate) 
 
   prove every first in due {
     first < @shares.size and 0 <= @shares[first] + @unit.units <= i128.max_value()
-  }
-
-  prove every first in due {
-    every second in due { @goes_before(first, second) returns _ }
   }
 
   proof turns_can_be_sorted(self, due)
@@ -283,10 +271,7 @@ fn Round.take_turn(edit self, at: Size) {
       @forced_by[at] = full
       proof cutting_keeps_turns(before, self, at, full)
     }
-    none => {
-      proof whole_units_differ(@shares[at], @parts[at], @unit.units)
-      @give(at, @unit.units)
-    }
+    none => @give(at, @unit.units)
   }
 }
 
@@ -306,7 +291,6 @@ fn Round.give(edit self, at: Size, amount: Rate) {
   areas = @districts[at].areas
   @shares[at] += amount
   for area in areas {
-    invariant @room.size == before.room.size
     invariant every other in 0..@room.size {
       @room[other]
         == before.room[other] - if areas.has(other) and not _rest.has(other) { amount } else { 0 }
@@ -315,7 +299,6 @@ fn Round.give(edit self, at: Size, amount: Rate) {
     @room[area] -= amount
   }
 
-  proof whole_units_add(before.shares[at], amount, @unit.units)
   proof giving_conserves_room(before, self, at, amount)
   proof giving_keeps_cuts(before, self, at, amount)
   proof giving_keeps_gifts(before, self, at, amount)

@@ -117,7 +117,6 @@ pub fn trim(
     forced_by: result.forced_by,
   }.follows_turns()
 
-  proof ranks_never_fall(districts, ranks)
   first = hand_out(districts, ranks, protected, unit, List.filled(area_count, Rate(cap.units)))
 
   // A district that was cut in the first round gets no turn in the second.
@@ -127,16 +126,9 @@ pub fn trim(
     0
   })
 
-  prove every at, part in unprotected { is_whole(part, unit.units) } by {
-    whole_units_differ(protected[at], needed[at], unit.units)
-  }
-
   second = hand_out(districts, ranks, unprotected, unit, first.room)
   rates = List.filled_by(districts.size, at => first.shares[at] + second.shares[at])
   forced_by = List.filled_by(districts.size, at => first.forced_by[at] else second.forced_by[at])
-  prove every at, rate in rates { rate % unit.units == 0 } by {
-    whole_units_add(first.shares[at], second.shares[at], unit.units)
-  }
 
   proof rates_add(districts, first.shares, second.shares, rates)
   proof both_rounds_follow_turns(

@@ -151,12 +151,6 @@ spec fn Round.is_over(
 
 // Whole units
 
-proof fn whole_units_add(a: Int, b: Int, unit: Int) {
-  require a >= 0 and b >= 0 and is_whole(a, unit) and is_whole(b, unit)
-
-  claim is_whole(a + b, unit)
-}
-
 proof fn whole_units_differ(a: Int, b: Int, unit: Int) {
   require 0 <= a <= b and is_whole(a, unit) and is_whole(b, unit)
 
@@ -164,17 +158,6 @@ proof fn whole_units_differ(a: Int, b: Int, unit: Int) {
 }
 
 // The order of turns
-
-proof fn turns_are_ordered(a: Turn, b: Turn) {
-  claim not (precedes(a, b) and precedes(b, a))
-  claim a.district == b.district or precedes(a, b) or precedes(b, a)
-}
-
-proof fn turns_are_transitive(a: Turn, b: Turn, c: Turn) {
-  require a.part > 0 and b.part > 0 and c.part > 0
-
-  claim not precedes(a, c) or precedes(a, b) or precedes(b, c)
-}
 
 proof fn more_comes_later(earlier: Turn, turn: Turn, later: Turn) {
   require later == Turn { ..turn, share: later.share }
@@ -191,36 +174,12 @@ proof fn level_parts_turns(below: Turn, above: Turn, level: Int, largest: Int) {
   claim precedes(below, above)
 }
 
-proof fn one_turn_to_a_level(share: Int, part: Int, level: Int, largest: Int, unit: Int) {
-  require unit > 0 and part <= largest and level * part < share * largest
-
-  claim (level + unit) * part < (share + unit) * largest
-}
-
 proof fn turns_can_be_sorted(round: Round, due: [Size]) {
   require every at in due {
     at < round.shares.size and round.is_waiting(at) and round.ranks[at] == round.ranks[due[0]]
   }
 
   claim is_strict_weak_order(due, (first, second) => round.goes_before(first, second))
-
-  prove every a in due {
-    every b in due {
-      round.goes_before(a, b) == precedes(round.next_turn(a), round.next_turn(b))
-    }
-  }
-
-  prove every a in due {
-    every b in due {
-      every c in due {
-        not precedes(round.next_turn(a), round.next_turn(c))
-          or precedes(round.next_turn(a), round.next_turn(b))
-          or precedes(round.next_turn(b), round.next_turn(c))
-      }
-    }
-  } by {
-    turns_are_transitive(round.next_turn(a), round.next_turn(b), round.next_turn(c))
-  }
 }
 
 proof fn sorted_turns_are_in_order(round: Round, due: [Size]) {
@@ -234,17 +193,6 @@ proof fn sorted_turns_are_in_order(round: Round, due: [Size]) {
   }
 
   claim round.is_in_order(due)
-
-  prove every later, at in due {
-    every earlier in 0..later {
-      due[earlier] != at and precedes(round.next_turn(due[earlier]), round.next_turn(at))
-    }
-  } by {
-    prove due[earlier] != at
-    prove not round.goes_before(due[later], due[earlier])
-    prove not precedes(round.next_turn(at), round.next_turn(due[earlier]))
-    turns_are_ordered(round.next_turn(at), round.next_turn(due[earlier]))
-  }
 }
 
 proof fn first_due_is_next(
@@ -261,14 +209,6 @@ proof fn first_due_is_next(
   claim every other in 0..round.shares.size {
     if other != due[0] and round.is_waiting(other) {
       precedes(round.next_turn(due[0]), round.next_turn(other))
-    }
-  } by {
-    if other < start {
-      prove round.ranks[other] < round.ranks[due[0]]
-    } else if due.find(other) is some(later) {
-      prove precedes(round.next_turn(due[0]), round.next_turn(due[later]))
-    } else {
-      level_parts_turns(round.next_turn(due[0]), round.next_turn(other), level, largest)
     }
   }
 }
@@ -293,9 +233,6 @@ proof fn rest_are_due(
   }
 
   claim after.has_due(due[1..], start, end, level, largest)
-
-  prove every at in due[1..] { at != due[0] and after.next_turn(at) == before.next_turn(at) }
-  prove after.is_in_order(due[1..])
 }
 
 // The steps of a round
@@ -326,13 +263,6 @@ proof fn giving_keeps_cuts(before: Round, after: Round, at: Int, amount: Int) {
 
   claim after.cuts_are_in_turn()
 
-  whole_units_differ(0, amount, after.unit.units)
-  prove every cut, forced in after.forced_by {
-    if forced is not none { precedes(after.next_turn(cut), after.next_turn(at)) }
-  } by {
-    more_comes_later(before.next_turn(cut), before.next_turn(at), after.next_turn(at))
-  }
-
   prove every cut, forced in after.forced_by {
     if forced is some(area) { after.is_first_full(area, cut) }
   } by {
@@ -355,16 +285,6 @@ proof fn giving_keeps_a_cut(
   require precedes(before.next_turn(cut), before.next_turn(at))
 
   claim after.is_first_full(area, cut)
-
-  if amount > 0 {
-    more_comes_later(before.next_turn(cut), before.next_turn(at), after.last_turn(at))
-    turns_are_ordered(after.next_turn(cut), after.last_turn(at))
-  }
-
-  prove after.was_full(area, cut)
-  prove every other in after.districts[cut].areas {
-    if after.was_full(other, cut) { before.was_full(other, cut) }
-  }
 }
 
 proof fn giving_keeps_gifts(before: Round, after: Round, at: Int, amount: Int) {
@@ -408,11 +328,6 @@ proof fn cutting_keeps_turns(before: Round, after: Round, at: Size, full: Size) 
   }
 
   claim after.is_in_turn() and after.continues(before)
-
-  prove after.is_first_full(full, at)
-  prove every cut, forced in before.forced_by {
-    if forced is some(area) { after.is_first_full(area, cut) }
-  }
 }
 
 // Levels
@@ -455,24 +370,10 @@ proof fn share_is_rounded_down(climb: Climb, at: Int, level: Int) {
   claim if level <= climb.largest { climb.share_at(at, level) <= climb.parts[at] }
 }
 
-proof fn nothing_at_zero(climb: Climb, districts: [Size]) { claim climb.load(districts, 0) == 0 }
-
-proof fn gain_rises(climb: Climb, at: Int, low: Int, high: Int) {
-  require 0 <= at < climb.parts.size and 0 <= low <= high
-
-  claim climb.gain(at, low) <= climb.gain(at, high)
-}
-
 proof fn load_rises(climb: Climb, districts: [Size], low: Int, high: Int) {
   require 0 <= low <= high and every at in districts { at < climb.parts.size }
 
   claim climb.load(districts, low) <= climb.load(districts, high)
-
-  prove every at in districts { climb.gain(at, low) <= climb.gain(at, high) } by {
-    gain_rises(climb, at, low, high)
-  }
-
-  sum_le(districts, at => climb.gain(at, low), at => climb.gain(at, high))
 }
 
 proof fn gains_fit(
@@ -565,12 +466,6 @@ proof fn rising_keeps_turns(
 
 // The two rounds together
 
-proof fn ranks_never_fall(districts: [District], ranks: [Int]) {
-  require are_ranks_of(districts, ranks)
-
-  claim never_fall(ranks)
-}
-
 // The outcome is what these two rounds came to, one after the other.
 spec fn Outcome.is_made_of(self, first: Round, second: Round) -> Bool {
   identical(first.districts, @districts)
@@ -613,7 +508,6 @@ proof fn rate_is_within_sum(at: Int, area: Size, districts: [District], rates: [
 
   claim rate_in(area, at, districts, rates) <= combined_from(0, area, districts, rates)
 
-  earlier_rates_add(0, at, area, districts, rates)
   first_rate_adds(at, districts, rates)
 }
 
@@ -624,7 +518,6 @@ proof fn full_in_first_round(outcome: Outcome, first: Round, second: Round, area
 
   claim outcome.was_full(area, at) == first.was_full(area, at)
 
-  whole_units_differ(first.shares[at], first.parts[at], outcome.unit)
   prove every other in 0..first.shares.size {
     outcome.is_served_before(other, at)
       == (second.shares[other] == 0 and precedes(first.last_turn(other), first.next_turn(at)))
@@ -635,30 +528,13 @@ proof fn full_in_first_round(outcome: Outcome, first: Round, second: Round, area
       if district.areas.has(area) { second.shares[other] == 0 }
     } by {
       rate_is_within_sum(other, area, outcome.districts, second.shares)
-      whole_units_differ(0, second.shares[other], outcome.unit)
     }
 
     prove combined_from(0, area, outcome.districts, second.shares) == 0
-    prove outcome.was_full(area, at)
   } else if outcome.was_full(area, at) {
     prove every other in 0..first.shares.size {
       rate_in(area, other, outcome.districts, second.shares) == 0
     }
-
-    prove combined_from(0, area, outcome.districts, second.shares) == 0
-    prove first.was_full(area, at)
-  }
-}
-
-proof fn full_in_second_round(outcome: Outcome, first: Round, second: Round, area: Size, at: Int) {
-  require outcome.is_made_of(first, second) and area < first.room.size
-  require 0 <= at < first.shares.size and first.forced_by[at] is none
-
-  claim outcome.was_full(area, at) == second.was_full(area, at)
-
-  prove every other in 0..first.shares.size {
-    outcome.is_served_before(other, at)
-      == (second.shares[other] == 0 or precedes(second.last_turn(other), second.next_turn(at)))
   }
 }
 
@@ -679,11 +555,7 @@ proof fn both_rounds_follow_turns(outcome: Outcome, first: Round, second: Round)
         }
     }
   } by {
-    if first.forced_by[at] is none {
-      full_in_second_round(outcome, first, second, area, at)
-    } else {
-      full_in_first_round(outcome, first, second, area, at)
-    }
+    if first.forced_by[at] is not none { full_in_first_round(outcome, first, second, area, at) }
   }
 }
 
@@ -743,15 +615,7 @@ proof fn sum_is_whole(first: Int, area: Size, districts: [District], rates: [Rat
   claim combined_from(first, area, districts, rates) >= 0
     and is_whole(combined_from(first, area, districts, rates), unit)
 
-  if first < districts.size {
-    sum_is_whole(first + 1, area, districts, rates, unit)
-    first_rate_adds(first, districts, rates)
-    whole_units_add(
-      rate_in(area, first, districts, rates),
-      combined_from(first + 1, area, districts, rates),
-      unit,
-    )
-  }
+  if first < districts.size { sum_is_whole(first + 1, area, districts, rates, unit) }
 }
 
 proof fn full_in_plain_order(outcome: Outcome, area: Size, at: Int) {
@@ -806,11 +670,7 @@ pub proof fn plain_order_names_tightest(outcome: Outcome, at: Size, area: Size) 
     combined_from(at, other, districts, rates) < most
       or (combined_from(at, other, districts, rates) == most and area <= other)
   } by {
-    full_in_plain_order(outcome, other, at)
     earlier_rates_add(0, at, other, districts, rates)
     sum_is_whole(at, other, districts, rates, outcome.unit)
-    if combined_from(at, other, districts, rates) > most {
-      whole_units_differ(most, combined_from(at, other, districts, rates), outcome.unit)
-    }
   }
 }
