@@ -77,9 +77,7 @@ fn Round.serve_alone(edit self, at: Size) {
   claim @continues(old self) and @is_in_turn() and not @is_waiting(at)
 
   if not @is_waiting(at) { return }
-  reach = @reach(at)
-  amount = round_down(reach, @unit) - @shares[at]
-  @give(at, amount)
+  @give(at, round_down(@reach(at), @unit) - @shares[at])
   if @is_waiting(at) { @take_turn(at) }
 }
 
@@ -107,20 +105,7 @@ fn Round.serve_rank(edit self, start: Size, end: Size) {
     climb = Climb { parts, shares: copy @shares[start..end], largest: parts[leader], unit: @unit }
     level = climb.highest_level(@reach(start + leader), covering, @room)
     gains = climb.gains(level)
-    prove every at, gain in gains {
-      (gain == 0
-          or (@may_gain(start + at, gain)
-            and (@shares[start + at] + gain) * climb.largest <= level * @parts[start + at]))
-        and if @is_waiting(start + at) {
-          level * @parts[start + at] < (@shares[start + at] + gain + @unit.units) * climb.largest
-        }
-    } by {
-      share_is_rounded_down(climb, at, level)
-      if gain > 0 {
-        whole_units_differ(@shares[start + at], climb.share_at(at, level), @unit.units)
-      }
-    }
-
+    proof gains_reach_level(self, start, climb, level, gains)
     proof gains_fit(@districts[start..end], covering, climb, level, gains, @room)
     spec before = self
     @give_all(start, gains)
@@ -171,12 +156,22 @@ fn Round.take_turns(edit self, start: Size, end: Size, level: Rate, largest: Rat
   for done, at in due {
     invariant @continues(old self) and @is_in_turn()
 
-    // A district that has had its turn isn't due again, so the order of the rest still holds.
+    // The districts that are due are just those that haven't had their turns.
+    invariant every other in start..end { not @is_due(other, level, largest) }
     invariant @has_due(due[done..], start, end, next_level, largest)
 
     spec before = self
     proof first_due_is_next(self, due[done..], start, end, next_level, largest)
     @take_turn(at)
+
+    // Its next turn is past this level, since its part is no larger than the largest.
+    proof one_turn_to_a_level(
+      before.shares[at] + @unit.units,
+      @parts[at],
+      level,
+      largest,
+      @unit.units,
+    )
     proof rest_are_due(before, self, due[done..], start, end, next_level, largest)
   }
 }
@@ -204,21 +199,7 @@ fn Round.due_in_order(self, start: Size, end: Size, level: Rate, largest: Rate) 
   }
 
   spec unsorted = due
-
-  // The sort is only known to work if no comparison overflows.
-  prove every first in due {
-    every second in due {
-      0 <= (@shares[first] + @unit.units) * @parts[second] <= i128.max_value()
-    }
-  } by {
-    mul_monotonic(@parts[second], largest, @shares[first] + @unit.units)
-  }
-
-  prove every first in due {
-    first < @shares.size and 0 <= @shares[first] + @unit.units <= i128.max_value()
-  }
-
-  proof turns_can_be_sorted(self, due)
+  proof turns_can_be_sorted(self, due, largest)
   due.sort_with((first, second) => @goes_before(first, second))
   prove due.sorted((first, second) => @goes_before(first, second))
   proof permutation_distinct(due, unsorted, other => other)

@@ -174,12 +174,33 @@ proof fn level_parts_turns(below: Turn, above: Turn, level: Int, largest: Int) {
   claim precedes(below, above)
 }
 
-proof fn turns_can_be_sorted(round: Round, due: [Size]) {
+proof fn one_turn_to_a_level(share: Int, part: Int, level: Int, largest: Int, unit: Int) {
+  require unit > 0 and part <= largest and level * part < share * largest
+
+  claim (level + unit) * part < (share + unit) * largest
+}
+
+// A sort is only known to work if its order is valid, and no comparison overflows.
+proof fn turns_can_be_sorted(round: Round, due: [Size], largest: Int) {
+  spec unit = round.unit.units
+
   require every at in due {
-    at < round.shares.size and round.is_waiting(at) and round.ranks[at] == round.ranks[due[0]]
+    at < round.shares.size
+      and round.is_waiting(at)
+      and round.ranks[at] == round.ranks[due[0]]
+      and round.parts[at] <= largest
+      and (round.shares[at] + unit) * largest <= i128.max_value()
   }
 
   claim is_strict_weak_order(due, (first, second) => round.goes_before(first, second))
+  claim every at in due { 0 <= round.shares[at] + unit <= i128.max_value() }
+  claim every first in due {
+    every second in due {
+      0 <= (round.shares[first] + unit) * round.parts[second] <= i128.max_value()
+    }
+  } by {
+    mul_monotonic(round.parts[second], largest, round.shares[first] + unit)
+  }
 }
 
 proof fn sorted_turns_are_in_order(round: Round, due: [Size]) {
@@ -374,6 +395,31 @@ proof fn load_rises(climb: Climb, districts: [Size], low: Int, high: Int) {
   require 0 <= low <= high and every at in districts { at < climb.parts.size }
 
   claim climb.load(districts, low) <= climb.load(districts, high)
+}
+
+// The gains take each district of the rank that's waiting as near to the level as whole units can.
+proof fn gains_reach_level(round: Round, start: Int, climb: Climb, level: Int, gains: [Rate]) {
+  require 0 <= start <= round.shares.size - gains.size and gains.size == climb.parts.size
+  require climb.unit == round.unit and 0 <= level <= climb.largest
+  require every at, gain in gains {
+    gain == climb.gain(at, level)
+      and climb.shares[at] == round.shares[start + at]
+      and climb.parts[at] == if round.is_waiting(start + at) { round.parts[start + at] } else { 0 }
+  }
+
+  claim every at, gain in gains {
+    share = round.shares[start + at] + gain
+    part = round.parts[start + at]
+    (gain == 0 or (round.may_gain(start + at, gain) and share * climb.largest <= level * part))
+      and if round.is_waiting(start + at) {
+        level * part < (share + round.unit.units) * climb.largest
+      }
+  } by {
+    share_is_rounded_down(climb, at, level)
+    if gain > 0 {
+      whole_units_differ(round.shares[start + at], climb.share_at(at, level), round.unit.units)
+    }
+  }
 }
 
 proof fn gains_fit(
