@@ -243,6 +243,12 @@ pub fn Worksheet.move_district(edit self, at: Size, direction: Direction) -> Siz
     }
   }
 
+  // It stops at the far end of that rank.
+  claim match direction {
+    :sooner => not share_a_rank(old @districts, result - 1, result)
+    :later => not share_a_rank(old @districts, result, result + 1)
+  }
+
   is_shared = @districts[at].joins_above or @joins_below(at)
   var place = at
   match direction {
