@@ -47,7 +47,8 @@ The rest are our own choices:
 - What a district raises is rounded down to the cent.
 - A bill's odd cents go to the lines with the largest fractions, and in a tie to the earlier district.
 - A cut district's explanation names all the others of its rank that cover the named area, even those
-  that lose nothing.
+  that lose nothing. They come before the other areas that the cut reaches, and an explanation that's
+  longer than its seven lines ends in an ellipsis.
 - An area is "at cap" if it has no room for one more unit.
 - A sample home adds nothing to its area's taxable value.
 - Two districts, or two areas, can't have the same name, ignoring case. Two homes can.

@@ -10,8 +10,9 @@ revenue and what sample homes pay. Rates are in dollars per $1,000 of taxable va
 
 In the example, Millbrook Flats is over the cap, so the Library loses its whole rate everywhere, and
 Valley Fire loses part of its own. Press `]` to move the Library down the order, and Valley Fire
-takes the whole cut. Name a file that doesn't exist to start a county of your own. Each change is
-saved as you make it, as JSON. Use a terminal of at least 80 by 24.
+takes the whole cut. Or press `s` on Valley Fire, and the two share it. Name a file that doesn't exist
+to start a county of your own. Each change is saved as you make it, as JSON. Use a terminal of at
+least 80 by 24.
 
 | Key | What it does |
 |-|-|
@@ -20,6 +21,8 @@ saved as you make it, as JSON. Use a terminal of at least 80 by 24.
 | `a`, `e` or Enter, `d` | Add, edit or delete a row |
 | Space | Check off a district's areas, or an area's districts |
 | `[` `]` | Trim the selected district sooner or later |
+| `s` | Join the selected district's rank to the one above, or split the rank there |
+| `p` | Set the selected district's protected rate |
 | `c` | Set the cap, and the unit that rates round down to |
 | `u` `r` | Undo and redo, up to 100 changes |
 | `x` | Export each district's rate and shortfall as CSV, to `--export` or else ./levy-rates.csv |
@@ -27,11 +30,63 @@ saved as you make it, as JSON. Use a terminal of at least 80 by 24.
 
 "Needed" is the rate that a district would have with no cap.
 
+## Ranks and protected rates
+
+A rank is one district, or several neighbors in the order that share a cut pro rata. The `#` column
+and the export's "Trim order" give its number: 1, 1, 2 and so on.
+
+- `s` joins the selected district's rank to the one above. If it already shares with the district
+  above, `s` splits the rank between those two. On the first row it's refused.
+- `[` or `]` takes a district out of a shared rank, into its own just before or after it. A district
+  that's alone passes the whole neighboring rank.
+- A new district is alone in the last rank. Nothing else joins or splits ranks, not even deleting a
+  district.
+
+A protected rate is from 0 to 1000, with at most six places, and blank or zero means none. The table
+marks it with a P, and the explanation and the export's last column give it. A district's *protected
+part* is that rate rounded down to the unit, or its needed rate if that's less. The rest of its needed
+rate is its *unprotected part*.
+
+The rates are as if units were handed out singly, from zero, in two rounds: first all the protected
+parts, then all the unprotected parts. Each round serves the ranks from last to first. Within a rank,
+the turn goes to the district that, with one more unit, would have the smallest fraction of its part
+for this round, or in a tie to the later one. A district stops when it has that whole part. If on its
+turn one of its areas has no room for a unit, it's cut, and gets no more in either round. The first
+area that's full at that turn is named for the cut, and the explanation names the others in its rank
+that cover that area.
+
+The cap holds even against protected parts. If a rate is less than its protected part, the explanation
+and the export's note add "below its protected rate".
+
+## The file
+
+    {
+      "cap": 10,
+      "unit": 0.001,
+      "areas": [{"name": "East", "value": 100000000}],
+      "districts": [
+        {"name": "Fire", "rank": 1, "request": 800000, "protected_rate": 6, "areas": ["East"]},
+        {"name": "Park", "rank": 1, "request": 200000, "areas": ["East"]},
+        {"name": "School", "rank": 2, "request": 300000, "areas": ["East"]}
+      ],
+      "homes": [{"name": "Cottage", "value": 150000, "area": "East"}]
+    }
+
+The districts are in the order of trimming. The first `rank` is 1, and each after it is the same as the
+one above, or one more. A district with no `rank` starts a new one, and one with no `protected_rate`
+has none, so an older worksheet opens with each district alone and unprotected. A file with any other
+rank, or with a protected rate that's out of range or finer than 0.000001, is refused. A save writes
+ranks only if one is shared. Earlier versions of the program refuse a file that has either field.
+
+## Unsaved work
+
 If a run ends with changes that can't be saved, as when another window has written over the file,
 your version goes in a new file beside it, such as `cedar.json.unsaved-1`. That holds for `q`, Ctrl-C,
 a closed or failed terminal and SIGTERM. The closing message names the copy, which is a whole worksheet
 and opens like any other. The program never deletes one, and until you do, opening the worksheet shows
 a notice that names the latest. If no copy can be written either, the worksheet is printed.
+
+## Names
 
 A name that's accepted from a form is tidied first. U+200B, U+2060, U+FEFF and U+00AD are dropped,
 each run of spaces or no-break spaces (U+00A0) becomes one space, and the ends are trimmed. Apart from
@@ -46,9 +101,16 @@ For any worksheet:
 - No area's combined rate is above the cap.
 - A district's needed rate is the most whole units that don't raise more than it asked for. Its rate
   is a whole number of units too, and no higher.
-- A district is cut only if one more unit would put one of its areas over the cap, and every
-  district that's earlier in the order and covers that area is already at zero. The area that's named
-  is the one where the later districts leave it the least room, or in a tie the first.
+- Its protected part is the most whole units that pass neither its protected rate nor its needed rate.
+- A district is cut only if an area of its own was full at its turn, and the first such area is named.
+  That is, the area has no room for a unit, and every unit in it belongs to an earlier turn, in the
+  order given above. So no district is cut while all its areas have room for another unit.
+- In the area named for a cut, no other district of that rank keeps a larger fraction of that round's
+  part than the cut one would with one more unit. No district of an earlier rank keeps more than its
+  protected part there, or anything if the cut one is below its own.
+- No district is below its protected part while any district in its named area is above its own.
+- With no shared rank and no protection, the named area is the one where the later districts leave the
+  least room, or in a tie the first.
 - What a district raises and its shortfall add up to its request. If it has anything to tax, the
   shortfall is its loss to the cap plus its loss to rounding. The totals are the sums over all
   districts. Every shortfall has a cause, which is CAP just when the rate is below the needed rate.
@@ -67,6 +129,10 @@ For any change to one:
   its areas and no others. It's refused just when a home is in the area.
 - Adding, editing, moving or deleting a row, or accepting a checklist, does that and leaves all else
   as it was. Setting the cap and unit changes no row. A change that's refused changes nothing.
+- Joining or splitting ranks changes only whether that district shares with the one above, and is
+  refused just on the first row. Protecting a district changes only its protected rate. After a
+  district is moved or deleted, two of the others share a rank just if they did. One that's moved ends
+  up alone, having left its own rank or passed one whole neighboring rank.
 - No district or home refers to an area that isn't in the worksheet. No two districts, or two areas,
   share a name.
 - Every change, undo and redo marks the worksheet as needing a save, and a save clears that mark only
@@ -82,7 +148,11 @@ For any change to one:
 The proofs of the figures stop at the numbers. Formatting them, putting each in its column, and the
 sentences that explain a cut are tested: all three tabs and the export are compared with a plain
 version, for generated counties with amounts, caps and units of any size. A script checks the export
-of a county of 1,500 districts and 5,000 areas with exact fractions.
+of a county of 1,500 districts and 5,000 areas with exact fractions. The mark and the words for a
+protected rate, and who is said to share a cut, are tested in the same way.
+
+That the rates are worked out quickly, or at all, is only tested. They're compared with handing out
+single units, and a script times changes to 200 districts in one rank over 1,000 areas.
 
 The proofs of a change start from the row and the values that it's given. That the keys choose the
 right change and row, what a form opens with, and undo and redo are tested, mostly against a plain
