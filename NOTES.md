@@ -20,6 +20,9 @@ None.
 11. A cut is shared fairly. In the area named for a district's cut, no other of its rank keeps a larger
     fraction of that round's part than the cut district would with one more unit.
 12. No district is below its protected part while any district in its named area is above its own.
+13. A bill's two installments come to its total. The first equals the second, or is one cent more.
+14. A line's two halves come to its tax, and differ by at most a cent. Each column of halves adds up
+    to its installment, so all of a payment goes to some district.
 
 ## Other rules
 The owner has decided these:
@@ -33,6 +36,9 @@ The owner has decided these:
   up to half a cent above the cap's exact share of the home's value.
 - The export writes names such as `3-4` and `007` as they are, though a spreadsheet may convert them.
 - A window needn't notice a replaced file until its next change or its end.
+- A district's explanation that outruns its panel may end in an ellipsis, even among the names of those
+  who share its rank.
+- Every bill has two installments, however small it is, and a zero is shown as 0.00.
 
 The rest are our own choices:
 - A new worksheet has no cap, and a unit of 0.001. A blank cap means none.
@@ -46,9 +52,10 @@ The rest are our own choices:
 - A district with nothing to tax has a rate of zero, and is short by its whole request.
 - What a district raises is rounded down to the cent.
 - A bill's odd cents go to the lines with the largest fractions, and in a tie to the earlier district.
+- Where several lines have an odd number of cents, the earlier ones put the odd cent in the 1st half,
+  until the first installment is made up. The rest put it in the 2nd half.
 - A cut district's explanation names all the others of its rank that cover the named area, even those
-  that lose nothing. They come before the other areas that the cut reaches, and an explanation that's
-  longer than its seven lines ends in an ellipsis.
+  that lose nothing. They come before the other areas that the cut reaches. The panel has seven lines.
 - An area is "at cap" if it has no room for one more unit.
 - A sample home adds nothing to its area's taxable value.
 - Two districts, or two areas, can't have the same name, ignoring case. Two homes can.
