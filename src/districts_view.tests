@@ -42,8 +42,9 @@ test "s shares the example's cut between the Library and Valley Fire, and then s
   expect clerk.read(select(1)).contains("{reason} Library.")
 
   bill = clerk.press("3")
-  expect bill.has("Library 0.652 0.369 69.17") and bill.has("Valley Fire 1.904 1.077 201.88")
-  expect bill.has("Total $4,217.63")
+  expect bill.has("Library 0.652 0.369 69.17 34.59 34.58")
+  expect bill.has("Valley Fire 1.904 1.077 201.88 100.94 100.94")
+  expect bill.has("Total $4,217.63 1st half $2,108.82 2nd half $2,108.81")
 
   _ = clerk.press("{select(1)}s")
   expect clerk.rates() == "0.000 1.446 4.816 4.104 10.992 12.292 3.946"

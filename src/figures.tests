@@ -232,13 +232,22 @@ fn LevyTable.bill_lines(self, home: Home) -> List<Text> {
   total = @bill_total(home, @rates)
   odd_cents = total - districts.sum(at => exact[at] / billion)
   in_turn = districts.sorted_by(at => (-(exact[at] % billion), at))
-  var lines: List<Text> = ["District Needed Rate Tax"]
-  for at in districts {
-    odd_cent = if in_turn[..Int(odd_cents)].has(at) { 1 } else { 0 }
-    lines.push("{@name_and_rates(at)} {money(exact[at] / billion + odd_cent)}")
+  taxes =
+    districts.map(at => exact[at] / billion + if in_turn[..Int(odd_cents)].has(at) { 1 } else { 0 })
+
+  // Start with every odd cent in the first half, and move them from the bottom until it's even.
+  var firsts = taxes.map(tax => (tax + 1) / 2)
+  for line in reverse 0..taxes.size {
+    if firsts.sum() * 2 > total + 1 { firsts[line] = taxes[line] / 2 }
   }
 
-  lines + ["Total ${money(total)}"]
+  var lines: List<Text> = ["District Needed Rate Tax 1st half 2nd half"]
+  for line, at in districts {
+    figures = [taxes[line], firsts[line], taxes[line] - firsts[line]].map(cents => money(cents))
+    lines.push("{@name_and_rates(at)} {figures.join(" ")}")
+  }
+
+  lines + ["Total ${money(total)} 1st half ${money((total + 1) / 2)} 2nd half ${money(total / 2)}"]
 }
 
 test "the Homes tab has what each home pays and saves, and every line of a bill" (

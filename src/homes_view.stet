@@ -1,10 +1,11 @@
-// What the cap saves each sample home, and the selected one's bill.
+// What the cap saves each sample home, and the selected one's bill and installments.
 import extra/term_ui as ui
 import extra/tui { Style }
 import ./amounts { dollars, mills }
 import ./app { App }
 import ./bills { Bill }
 import ./cells { Row, name_column, number_column }
+import ./installments { Installments }
 import ./levy_table { LevyTable }
 import ./worksheet { Home }
 
@@ -29,6 +30,7 @@ pub fn show(edit app: App) {
 
   home = homes.get(app.home) else return
   bill = Bill.of(table, home)
+  installments = Installments.of(bill)
   ui.panel("Bill for {home.name.text}", height: :weighted(3), () => {
     if bill.districts.is_empty() { return cells.hint("No district covers this home's area.") }
     columns = [
@@ -36,16 +38,23 @@ pub fn show(edit app: App) {
       number_column("Needed"),
       number_column("Rate"),
       number_column("Tax"),
+      number_column("1st half"),
+      number_column("2nd half"),
     ]
     app.line = cells.table(
       "bill",
       columns,
       bill.districts.size,
       app.line,
-      line => bill_row(table, bill, line),
+      line => bill_row(table, bill, installments, line),
     )
-    ui.label("Total ${dollars(bill.total)} ", style: Style { bold: true }, align: :right)
+    ui.label(totals(bill, installments), style: Style { bold: true }, align: :right)
   })
+}
+
+fn totals(bill: Bill, installments: Installments) -> Text {
+  (first, second) = (dollars(installments.first), dollars(installments.second))
+  "Total ${dollars(bill.total)}   1st half ${first}   2nd half ${second} "
 }
 
 fn home_row(table: LevyTable, home: Home) -> Row {
@@ -63,7 +72,7 @@ fn home_row(table: LevyTable, home: Home) -> Row {
   }
 }
 
-fn bill_row(table: LevyTable, bill: Bill, line: Size) -> Row {
+fn bill_row(table: LevyTable, bill: Bill, installments: Installments, line: Size) -> Row {
   district = bill.districts[line]
   Row {
     cells: [
@@ -71,6 +80,8 @@ fn bill_row(table: LevyTable, bill: Bill, line: Size) -> Row {
       mills(table.needed_rates[district], table.sheet.unit),
       mills(table.rates[district], table.sheet.unit),
       dollars(bill.taxes[line]),
+      dollars(installments.first_halves[line]),
+      dollars(installments.second_halves[line]),
     ],
     is_capped: table.forced_by[district] is not none,
   }

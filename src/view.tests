@@ -60,8 +60,9 @@ test "a home shows its bill with and without the cap, and the lines that make it
     "Cottage Village 100,000.00 1,700.00 1,600.00 100.00",
     "Farmhouse Farms 250,000.00 3,000.00 2,750.00 250.00",
   ]
-  expect screen.has("Fire 2.000 1.000 250.00") and screen.has("School 10.000 10.000 2,500.00")
-  expect screen.has("Total $2,750.00")
+  expect screen.has("Fire 2.000 1.000 250.00 125.00 125.00")
+  expect screen.has("School 10.000 10.000 2,500.00 1,250.00 1,250.00")
+  expect screen.has("Total $2,750.00 1st half $1,375.00 2nd half $1,375.00")
 }
 
 test "each tab of an empty worksheet says what to do" {
