@@ -1,7 +1,7 @@
 // What the cap saves each sample home, and the selected one's bill and installments.
 import extra/term_ui as ui
 import extra/tui { Style }
-import ./amounts { dollars, mills }
+import ./amounts { Cents, dollars, mills }
 import ./app { App }
 import ./bills { Bill }
 import ./cells { Row, name_column, number_column }
@@ -37,9 +37,9 @@ pub fn show(edit app: App) {
       name_column("District"),
       number_column("Needed"),
       number_column("Rate"),
-      number_column("Tax"),
-      number_column("1st half"),
-      number_column("2nd half"),
+      money_column("Tax", bill.taxes),
+      money_column("1st half", installments.first_halves),
+      money_column("2nd half", installments.second_halves),
     ]
     app.line = cells.table(
       "bill",
@@ -50,6 +50,13 @@ pub fn show(edit app: App) {
     )
     ui.label(totals(bill, installments), style: Style { bold: true }, align: :right)
   })
+}
+
+// A number_column stays as wide as the widest cell that it has ever shown, so after a large bill
+// three of them would crowd out the names. This one is never wider than these amounts need.
+fn money_column(title: Str, amounts: [Cents]) -> ui.TableColumn {
+  largest = amounts.max() else panic("a bill that's shown has a line")
+  ui.TableColumn { ..number_column(title), width: :at_most(max(title.size, dollars(largest).size)) }
 }
 
 fn totals(bill: Bill, installments: Installments) -> Text {

@@ -105,3 +105,10 @@ test "a bill of a cent, or of nothing, still has two installments" {
     "Total $0.00 1st half $0.00 2nd half $0.00",
   ]
 }
+
+test "a huge bill leaves no wide columns behind to cut the next one's names" {
+  var clerk = Clerk(worksheet_json.decode(cedar))
+  huge = clerk.bill("3e\r{clear}999999999999\r")
+  expect huge[3] == "West Schoo… 12.292 12.292 12,291,999,999.99 6,145,999,999.99 6,146,000,000.00"
+  expect clerk.bill("u") == bungalow
+}
