@@ -34,7 +34,6 @@ pub fn Installments.of(bill: Bill) -> Installments {
   first = bill.total - second
   var odd_cents = first - bill.taxes.sum(tax => tax / 2)
   var first_halves = List<Cents>(), second_halves = List<Cents>()
-  proof halves_add_up(bill.taxes)
   for line, tax in bill.taxes {
     invariant first_halves.sum() + second_halves.sum() == bill.taxes[..line].sum()
     invariant first_halves.sum() + odd_cents + bill.taxes[line..].sum(tax_left => tax_left / 2)
@@ -49,12 +48,6 @@ pub fn Installments.of(bill: Bill) -> Installments {
   }
 
   Installments { first, second, first_halves, second_halves }
-}
-
-proof fn halves_add_up(taxes: [Cents]) {
-  require every tax in taxes { tax >= 0 }
-
-  claim taxes.sum() == 2 * taxes.sum(tax => tax / 2) + taxes.sum(tax => tax % 2)
 }
 
 spec fn are_halves(first: Int, second: Int, whole: Int) -> Bool {
