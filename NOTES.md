@@ -53,7 +53,7 @@ The rest are our own choices:
 - What a district raises is rounded down to the cent.
 - A bill's odd cents go to the lines with the largest fractions, and in a tie to the earlier district.
 - Where several lines have an odd number of cents, the earlier ones put the odd cent in the 1st half,
-  until the first installment is made up. The rest put it in the 2nd half.
+  until the first installment is made up. The rest put it in the 2nd half, which is then the larger.
 - A cut district's explanation names all the others of its rank that cover the named area, even those
   that lose nothing. They come before the other areas that the cut reaches. The panel has seven lines.
 - An area is "at cap" if it has no room for one more unit.

@@ -58,6 +58,22 @@ that cover that area.
 The cap holds even against protected parts. If a rate is less than its protected part, the explanation
 and the export's note add "below its protected rate".
 
+## Installments
+
+A bill is paid in two installments, which the homes tab shows beside its total. The first is half of
+the total, and takes the odd cent if there is one. The second is the rest.
+
+The "1st half" and "2nd half" columns show how much of each installment goes to each district. A
+line's halves add up to its tax, and each column adds up to its installment. So where several lines
+have an odd cent, the earlier ones put it in the 1st half until that installment is made up, and the
+rest put it in the 2nd. The example's Farmhouse has two such lines:
+
+    District           Tax   1st half   2nd half
+    Valley Fire     452.31     226.16     226.15
+    West Schools  3,844.94   1,922.47   1,922.47
+    County        1,234.31     617.15     617.16
+    Total         5,531.56   2,765.78   2,765.78
+
 ## The file
 
     {
@@ -122,6 +138,10 @@ For any worksheet:
   in a tie to the earlier district.
 - A bill's total with no cap is the value times the needed rates, to the nearest cent. The home saves
   the difference, which is never negative, and is zero if none of its districts was cut.
+- A bill's two installments come to its total, and the first equals the second or is one cent more.
+  A line's halves come to its tax, differ by at most a cent, and are never negative. Each column of
+  halves adds up to its installment. A line with more in its 2nd half never comes before one with
+  more in its 1st.
 
 For any change to one:
 
@@ -149,7 +169,8 @@ The proofs of the figures stop at the numbers. Formatting them, putting each in 
 sentences that explain a cut are tested: all three tabs and the export are compared with a plain
 version, for generated counties with amounts, caps and units of any size. A script checks the export
 of a county of 1,500 districts and 5,000 areas with exact fractions. The mark and the words for a
-protected rate, and who is said to share a cut, are tested in the same way.
+protected rate, and who is said to share a cut, are tested in the same way. So are the
+installments on the screen, and the example's bills are checked to fit whole at 80 by 24.
 
 That the rates are worked out quickly, or at all, is only tested. They're compared with handing out
 single units, and a script times changes to 200 districts in one rank over 1,000 areas.
