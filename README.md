@@ -112,56 +112,67 @@ in a file are read as they are, so a tidy name can also look like an untidy one 
 
 ## What's proved
 
-For any worksheet:
+The rates, for any worksheet:
 
 - No area's combined rate is above the cap.
-- A district's needed rate is the most whole units that don't raise more than it asked for. Its rate
-  is a whole number of units too, and no higher.
+- A district's needed rate is the most whole units that don't raise more than it asked for, or zero if
+  it has nothing to tax. Its rate is a whole number of units too, and no higher.
 - Its protected part is the most whole units that pass neither its protected rate nor its needed rate.
-- A district is cut only if an area of its own was full at its turn, and the first such area is named.
-  That is, the area has no room for a unit, and every unit in it belongs to an earlier turn, in the
-  order given above. So no district is cut while all its areas have room for another unit.
-- In the area named for a cut, no other district of that rank keeps a larger fraction of that round's
-  part than the cut one would with one more unit. No district of an earlier rank keeps more than its
-  protected part there, or anything if the cut one is below its own.
-- No district is below its protected part while any district in its named area is above its own.
-- With no shared rank and no protection, the named area is the one where the later districts leave the
-  least room, or in a tie the first.
+- No district is cut while all its areas have room for another unit.
+- The area named for a cut is the first of the district's areas that was full at its turn, in the order
+  given under "Ranks and protected rates". With no shared rank and no protection, that's the area where
+  the later districts leave the least room, or in a tie the first.
+- Ranks are cut in order. In the area named for a cut, no district of an earlier rank keeps more than
+  its protected part.
+- Protected parts are cut last. If a district is below its protected part, then in the area named for
+  its cut no district is above its own, and those of earlier ranks get nothing.
+- A rank shares a cut fairly, to within a unit. In the area named for the cut, no other district of the
+  rank keeps a larger fraction of its part than the cut one would with one more unit. That compares
+  their protected parts if the cut one is below its own, and otherwise their unprotected parts.
+
+The figures that come from those rates:
+
 - What a district raises and its shortfall add up to its request. If it has anything to tax, the
   shortfall is its loss to the cap plus its loss to rounding. The totals are the sums over all
   districts. Every shortfall has a cause, which is CAP just when the rate is below the needed rate.
 - An area's Needed and Combined are the sums over its districts, and its Room is the cap less
-  Combined. It's AT CAP just when one more unit wouldn't fit, as is any area that's named for a cut.
-- A bill has a line for each district that covers the home, less than a cent from the home's value
-  times that district's one rate. The lines add up to the total, which is the value times the
-  combined rate, to the nearest cent. The odd cents go to the lines with the largest fractions, and
-  in a tie to the earlier district.
-- A bill's total with no cap is the value times the needed rates, to the nearest cent. The home saves
-  the difference, which is never negative, and is zero if none of its districts was cut.
+  Combined. It's AT CAP just when one more unit wouldn't fit. An area that's named for a cut always is.
+- A bill's total is the home's value times the combined rate, to the nearest cent. Its lines, one for
+  each district that covers the home, add up to that total.
+- Each line is the value times that district's one rate, rounded up or down to a cent. Those with the
+  largest fractions of a cent are the ones rounded up, and in a tie the earlier district's.
+- A home's "With no cap" is its value times the needed rates, to the nearest cent. It saves that less
+  its bill, which is never negative, and is zero if none of its districts was cut.
 - A bill's two installments come to its total, and the first equals the second or is one cent more.
-  A line's halves come to its tax, differ by at most a cent, and are never negative. Each column of
-  halves adds up to its installment. A line with more in its 2nd half never comes before one with
-  more in its 1st.
+- A line's halves come to its tax, differ by at most a cent, and are never negative. Each column of
+  halves adds up to its installment. Of the lines with an odd cent, it's the earlier ones that put it
+  in the 1st half.
 
-For any change to one:
+Changes to a worksheet:
 
+- Adding, editing, moving or deleting a row, or accepting a checklist, does that and leaves all else
+  as it was. Setting the cap and unit changes no row.
 - Deleting an area leaves every home in the area that it was in, and every district with the rest of
   its areas and no others. It's refused just when a home is in the area.
-- Adding, editing, moving or deleting a row, or accepting a checklist, does that and leaves all else
-  as it was. Setting the cap and unit changes no row. A change that's refused changes nothing.
 - Joining or splitting ranks changes only whether that district shares with the one above, and is
-  refused just on the first row. Protecting a district changes only its protected rate. After a
-  district is moved or deleted, two of the others share a rank just if they did. One that's moved ends
-  up alone, having left its own rank or passed one whole neighboring rank.
+  refused just on the first row. Protecting a district changes only its protected rate.
+- Moving or deleting a district doesn't change which of the others share a rank. One that's moved ends
+  up alone. It leaves its shared rank, or else passes one whole neighboring rank, if there is one.
 - No district or home refers to an area that isn't in the worksheet. No two districts, or two areas,
   share a name.
-- Every change, undo and redo marks the worksheet as needing a save, and a save clears that mark only
-  once its write has succeeded.
-- Only a save, a copy or an export writes to a file. An export replaces a file only after `y`, and
-  after checking that it isn't the worksheet. A save is told to write over a change that was made
-  elsewhere only after `w`. A copy is only written by the call that refuses a name that's taken.
-- If the last save of a run fails, a copy is written, and the worksheet is printed just when that fails
-  too.
+- A change that's refused for one of those reasons changes nothing.
+
+Files, of which only these parts are proved:
+
+- Every change, undo and redo marks the worksheet as needing a save. A save that fails leaves that mark.
+- Only a save, a copy or an export writes to a file.
+- An export replaces a file only after `y`, and after checking that it isn't the worksheet.
+- Only `w` gives a save permission to write over a change that was made elsewhere. That a save notices
+  such a change, and stops without that permission, is only tested.
+- A copy is written only under a name that's free.
+- If the last save of a run fails, the program tries to write a copy, and prints just when that fails
+  too. That the copy or the printout holds your work is only tested. A printout is lost if the terminal
+  has closed.
 
 ## What's only tested
 
@@ -177,16 +188,17 @@ single units, and a script times changes to 200 districts in one rank over 1,000
 
 The proofs of a change start from the row and the values that it's given. That the keys choose the
 right change and row, what a form opens with, and undo and redo are tested, mostly against a plain
-model. So are reading typed numbers, tidying names, and which spellings count as the same name.
+model. So are reading typed numbers, tidying names, and which spellings count as the same name. That a
+form accepts what's valid, and refuses the rest without changing anything, is only tested too.
 
-What a save writes, that it happens, noticing a change made elsewhere, and loading are tested. Saving
-is tried with a full or failing disk, a power cut, signals, two runs on one file, and a file that's
-replaced or removed while it's open. That an export doesn't take the place of a worksheet that has no
-file yet is tested too.
+That your work reaches the file, and opens as you left it, is tested and not proved. Saving is tried
+with a full or failing disk, a power cut, signals, two runs on one file, and a file that's replaced or
+removed while it's open. That an export doesn't take the place of a worksheet that has no file yet is
+tested too.
 
-What a copy holds, where it goes, its number, the closing message and the notice are tested. So is
-that each way of ending, and a signal that comes meanwhile, lets the last save run. Keeping a copy is
-tried with a failing disk, links and files in its way, and several windows that end at once. A script
-closes a real terminal on unsaved changes.
+Where a copy goes, its number, the closing message and the notice are tested. So is that each way of
+ending, and a signal that comes meanwhile, lets the last save run. Keeping a copy is tried with a
+failing disk, links and files in its way, and several windows that end at once. A script closes a real
+terminal on unsaved changes.
 
 Overflow, and that a row exists, are checked at run time. The proofs don't rule out a panic.
