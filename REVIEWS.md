@@ -34,3 +34,44 @@ All of it was typed into the built program, on a terminal.
    no-break space (U+202F), as pasted text can have, is accepted beside the example's Valley Fire. The
    two look the same. Once it's given an area, it levies too, and others are cut to make room for it.
    README.md names this gap.
+
+## 2027-01-08, at 3208100
+No bug found. This review looked where the one above didn't, and its four questions are still open.
+
+### What I tried
+All of it was done to the built program, on a terminal.
+
+- The mouse, in lists and outside an open dialog. Then 80 random runs of edits, half of them with clicks
+  and the wheel. Each saved the same worksheet whether it was typed slowly or in one burst, and none
+  panicked when it was run again while resizing, from 0 by 0 to 1,000 by 300.
+- File permissions: a read-only worksheet, folder and export, a folder that can't be listed, and one
+  that's closed and reopened during a run. A limit on file size, a hard link, a named pipe for the
+  export, and file names that are 250 bytes long or aren't UTF-8.
+- Ctrl-Z on unsaved work, and then `bg`, `kill` or leaving the shell. Each kept a copy. After each of
+  15 SIGKILLs around a large save, the file was whole, and the next run left nothing stray beside it.
+- Three windows adding districts to one file at once, 25 times. Every district was in the file or a copy.
+- Files in UTF-16 or Latin-1, with a byte-order mark, with nulls, missing keys or numbers that could
+  overflow, and one worksheet inside another.
+- Dense counties, up to 200 districts that each cover 5,000 areas, with 5,000 homes. Each reopened after
+  a save, and a change took about half a second at most. Only very long bills are slow: a key on the
+  homes tab takes 0.03 s if 200 districts cover each home, and 1.4 s if 1,500 do, which no county has.
+
+### For the owner to decide
+1. **Should `w` keep a copy of what it writes over?** Open the example in two windows. In one, add a
+   district and quit. In the other, press `]` and then `w`. The new district is now in no file, and `u`
+   doesn't bring it back. She was told "write over it", but not what would be lost.
+2. **Should a dialog that's still open count as her work?** Press Space on the Library, `a` to check
+   every area, and Ctrl-C. The checks are dropped, with no copy and no message. Rules 7 and 9 hold only
+   if nothing counts as entered until Enter, and a long checklist can take a while to fill in.
+3. **Should `d` act on an area while she's in the list below it?** In the example, select Ashford on the
+   areas tab, press Tab, move down to Town of Ashford and press `d`. That deletes the area, and doesn't
+   take the district off it. The notice says "Deleted Ashford", and offers `u`.
+4. **Should the selection follow a move that's undone?** On the Library, press `]` and `u`. The order is
+   as it was, but Valley Fire is selected, so the next `]`, `p` or `d` goes to it.
+5. **Should Ctrl-U clear the whole field?** The form says "Ctrl-U clear", but it clears only what's left
+   of the cursor. In the example, `c`, Home, Ctrl-U, `1` and Enter twice set the cap to 122.500.
+6. **Should an export work while the worksheet's folder can't be reached?** Take away access to that
+   folder, and press `x` with the export going elsewhere. It says "Not exported", and that access to the
+   worksheet is denied. If the folder has been removed instead, the export works.
+7. **Should a copy be as private as its worksheet?** With the worksheet at mode 600, a copy of unsaved
+   work gets mode 644, so others can read it.
