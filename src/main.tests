@@ -259,6 +259,58 @@ fn set_mode(path: Path, mode: Int) {
   })
 }
 
+test "w keeps the work of a window that has closed" with scenarios {
+  with_cedar(() => {
+    (first, second) = (open("cedar.json"), open("cedar.json"))
+    first.type_text("aPort\r50,000\rq")
+    expect first.wait_for_exit(5s) == 0 and districts_in("cedar.json").has("Port")
+    theirs = read_file("cedar.json")
+
+    press(second, "]", "NOT SAVED")
+    warning = screen(second)
+    second.type_text("w")
+    expect becomes_true(5s, () => not screen(second).contains("NOT SAVED"))
+    saved = districts_in("cedar.json")
+    expect saved[0] == "Valley Fire" and not saved.has("Port")
+    expect read_file("cedar.json.unsaved-1") == theirs
+    expect warning.contains("keeping a copy") and screen(second).contains("cedar.json.unsaved-1")
+
+    second.type_text("]")
+    expect becomes_true(2s, () => districts_in("cedar.json")[2] == "Library")
+    second.type_text("q")
+    expect second.wait_for_exit(5s) == 0 and all_files() == ["cedar.json", "cedar.json.unsaved-1"]
+    expect screen(open("cedar.json")).contains("cedar.json.unsaved-1")
+  })
+}
+
+test "if w can't keep a copy, it says why, and leaves the file until the next w" with scenarios {
+  // In the longer pause, the save is tried again by itself.
+  pause = each(100ms, 10s)
+  is_disk_full = each(false, true)
+  with_cedar(() => {
+    write_file("cedar.json.unsaved-2", "an earlier copy")
+    levy = open("cedar.json")
+    write_file("cedar.json", "not a worksheet")
+    press(levy, "]", "NOT SAVED")
+    if is_disk_full { set_disk_fault(:full) } else { set_mode(".", 0o555) }
+    wait(pause)
+    levy.type_text("w")
+    wait(pause)
+    warning = screen(levy).words().list().join(" ")
+    expect warning.contains("NOT SAVED") and warning.contains("Press w to try again")
+    expect warning.contains(if is_disk_full { "full" } else { "denied" })
+
+    if is_disk_full { set_disk_fault(:ok) } else { set_mode(".", 0o755) }
+    wait(pause)
+    expect read_file("cedar.json") == "not a worksheet" and all_files().size == 2
+    levy.type_text("w")
+    expect becomes_true(5s, () => not screen(levy).contains("NOT SAVED"))
+    expect read_file("cedar.json.unsaved-3") == "not a worksheet"
+    expect districts_in("cedar.json")[0] == "Valley Fire"
+    expect read_file("cedar.json.unsaved-2") == "an earlier copy"
+  })
+}
+
 test "a shared rank and a protected rate are there when the file is opened again" with scenarios {
   with_cedar(() => {
     first = open("cedar.json")
