@@ -3,8 +3,8 @@ import file_details
 import unix
 import extra/tui
 import server/scenarios {
-  HostProcess, becomes_true, holds, main_host, read_file, remove_file, run_command, set_disk_fault,
-  wait, start_command, write_file,
+  HostProcess, becomes_true, holds, main_host, read_file, read_file_bytes, remove_file, run_command,
+  set_disk_fault, wait, start_command, write_file,
 }
 import ./counties { named, small_county }
 
@@ -440,6 +440,109 @@ test "a second Ctrl-C doesn't stop the copy from being kept" with scenarios {
     levy.signal(:int)  // The screen has closed, so the terminal turns this one into a signal.
     expect levy.wait_for_exit(1m) is not none
     expect districts_in("county.json.unsaved-1") == ["Town", "School"]
+  })
+}
+
+// Returns what the copies of county.json hold, in order.
+fn copies_kept() -> List<List<u8>> {
+  var found = List<List<u8>>()
+  while read_file_bytes("county.json.unsaved-{found.size + 1}") is some(contents) {
+    found.push(contents)
+  }
+
+  found
+}
+
+// What has become of the file between the warning and the w.
+type Found = any_bytes(List<u8>) | another_worksheet | own_version | missing
+type Finds = List<Found> where it.size <= 4
+
+test "each w keeps just what it writes over from elsewhere, byte for byte" (finds: Finds)
+    with scenarios {
+  with_county(() => {
+    levy = open("county.json")
+    var sheet = small_county(16), expected = List<List<u8>>()
+    for at, found in finds {
+      write_file("county.json", "someone's notes")
+      press(levy, "aPort {at}\r1\r", "Press w")
+      sheet.put_district(none, named("Port {at}"), 1)
+      hers = worksheet_json.encode(sheet)
+      match found {
+        :any_bytes(contents) => write_file("county.json", contents)
+        :another_worksheet => write_file("county.json", cedar)
+        :own_version => write_file("county.json", hers)
+        :missing => remove_file("county.json")
+      }
+
+      theirs = if found is :own_version { none } else { read_file_bytes("county.json") }
+      if theirs is some(contents) { expected.push(contents) }
+      levy.type_text("w")
+      expect becomes_true(5s, () => not screen(levy).contains("NOT SAVED"))
+      expect read_file("county.json") == hers and copies_kept() == expected
+      expect screen(levy).contains("county.json.unsaved-{expected.size}") == (theirs is not none)
+    }
+
+    levy.type_text("q")
+    expect levy.wait_for_exit(5s) == 0 and copies_kept() == expected
+  })
+}
+
+test "whatever fails during a w, what was in the file is still there or is whole in a copy"
+    with scenarios {
+  with_county(() => {
+    (first, second) = (open("county.json"), open("county.json"))
+    first.type_text("aPort\r1\rq")
+    expect first.wait_for_exit(5s) == 0
+    theirs = read_file_bytes("county.json") else panic("it was saved")
+    press(second, "d", "Press w")
+    simulate(() => {
+      second.type_text("w")
+      wait(1s)
+    })
+
+    scenarios.power_loss()
+    kept = copies_kept()
+    expect kept == [theirs] or (kept.is_empty() and read_file_bytes("county.json") == theirs)
+  })
+}
+
+test "windows that press w at once lose nothing that any of them has saved" with scenarios {
+  with_county(() => {
+    names = ["Port", "Park", "Pier"]
+    runs = names.map(_ => open("county.json"))
+    write_file("county.json", "someone's notes")
+    for at, levy in runs { press(levy, "a{names[at]}\r1\r", "Press w") }
+    simulate(only: [], () => {
+      for _ in runs {
+        for levy in runs { levy.type_text("w") }
+        wait(10s)
+      }
+    })
+
+    kept = copies_kept()
+    expect kept.has(copy "someone's notes".bytes)
+    for name in names {
+      expect districts_in("county.json").has(name) or kept.any(contents => contents.contains(name))
+    }
+  })
+}
+
+test "w doesn't write over what arrives while it's keeping a copy" with scenarios {
+  with_county(() => {
+    levy = open("county.json")
+    write_file("county.json", "someone's notes")
+    press(levy, "d", "Press w")
+    set_disk_fault(:slow(1s))
+    levy.type_text("w")
+    expect becomes_true(1m, () => copies_kept().size == 1)
+    write_file("county.json", "later notes")
+    set_disk_fault(:ok)
+    wait(10s)
+    expect read_file("county.json") == "later notes"
+    expect screen(levy).contains("Press w") and screen(levy).contains("county.json.unsaved-1")
+    press(levy, "w", "county.json.unsaved-2")
+    expect read_file("county.json.unsaved-2") == "later notes"
+    expect districts_in("county.json") == ["Town", "School"]
   })
 }
 

@@ -3,6 +3,7 @@ import io
 import sha256
 import extra/term_ui as ui
 import ./app { App }
+import ./copies
 import ./worksheet { Worksheet }
 import ./worksheet_json
 
@@ -68,6 +69,9 @@ pub fn Saver.autosave(edit self, path: Path, edit app: App) {
   claim before Saver.save(overwrites: replaces) {
     not replaces or (old @has_conflict and last ui.is_pressed(key: :char('w')) returned true)
   }
+
+  // What was put there from elsewhere is kept before it's written over.
+  claim before Saver.save(overwrites: replaces) { not replaces or copies.keep returned _ }
 
   // A panic puts this record back as it was before the event, but not the file. So a version has to
   // be known as our own before the event that writes it.
