@@ -23,6 +23,7 @@ None.
 13. A bill's two installments come to its total. The first equals the second, or is one cent more.
 14. A line's two halves come to its tax, and differ by at most a cent. Each column of halves adds up
     to its installment, so all of a payment goes to some district.
+15. Whatever `w` writes over from elsewhere is already whole in a copy.
 
 ## Other rules
 The owner has decided these:
@@ -64,7 +65,10 @@ The rest are our own choices:
 - An area can't be deleted while a sample home is in it.
 - A file that isn't a valid worksheet is refused and left alone.
 - A save that fails is shown and tried again. If the file was changed elsewhere, it's written over
-  only when the clerk presses `w`.
+  only when the clerk presses `w`. That key works from the first warning until a save goes through.
+- If the file changes again while `w` is keeping its copy, it's left alone until the next `w`.
+- If `w` fails, its reason stays until the next `w` or a save. If it had kept its copy by then, the
+  notice still names it, and the next `w` keeps another.
 - A run that ends with changes unsaved exits with 1, even if it keeps a copy. After a signal, it ends
   by that signal.
 - A run that's ending takes as long as its disk and terminal need, and ignores further signals once

@@ -102,6 +102,11 @@ a closed or failed terminal and SIGTERM. The closing message names the copy, whi
 and opens like any other. The program never deletes one, and until you do, opening the worksheet shows
 a notice that names the latest. If no copy can be written either, the worksheet is printed.
 
+To write over a file that was changed elsewhere, press `w` at the NOT SAVED warning. It first keeps
+what's in the file as the next copy, byte for byte, even if that isn't a worksheet, and a notice names
+the copy. None is made if by then the file is missing, or holds this window's own version. If the copy
+can't be written, the file is left alone, the warning says why, and you can press `w` again.
+
 ## Names
 
 A name that's accepted from a form is tidied first. U+200B, U+2060, U+FEFF and U+00AD are dropped,
@@ -167,8 +172,10 @@ Files, of which only these parts are proved:
 - Every change, undo and redo marks the worksheet as needing a save. A save that fails leaves that mark.
 - Only a save, a copy or an export writes to a file.
 - An export replaces a file only after `y`, and after checking that it isn't the worksheet.
-- Only `w` gives a save permission to write over a change that was made elsewhere. That a save notices
-  such a change, and stops without that permission, is only tested.
+- Only `w` gives a save permission to write over a change that was made elsewhere, and only for bytes
+  that it has already written to a copy. That a save notices such a change, and stops unless it has
+  permission for just those bytes, is only tested. Another kind of program, such as an editor, can still
+  lose a write that it makes in the instant before a save replaces the file.
 - A copy is written only under a name that's free.
 - If the last save of a run fails, the program tries to write a copy, and prints just when that fails
   too. That the copy or the printout holds your work is only tested. A printout is lost if the terminal
@@ -199,6 +206,7 @@ tested too.
 Where a copy goes, its number, the closing message and the notice are tested. So is that each way of
 ending, and a signal that comes meanwhile, lets the last save run. Keeping a copy is tried with a
 failing disk, links and files in its way, and several windows that end at once. A script closes a real
-terminal on unsaved changes.
+terminal on unsaved changes. `w` is tried with any bytes in the file, a failing disk, a power cut, and
+several windows that press it at once.
 
 Overflow, and that a row exists, are checked at run time. The proofs don't rule out a panic.

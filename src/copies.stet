@@ -58,10 +58,10 @@ fn numbered_names(file: Setting) -> List<NumberedName> {
   found
 }
 
-// Returns a copy's name, up to its number. Only a folder, such as `..`, can have no name.
-fn prefix(file: Setting) -> Text {
-  path: Path = "{file}"
-  "{path.name()?.text() else ""}.unsaved-"
-}
+// Returns a copy's name, up to its number.
+fn prefix(file: Setting) -> Text { "{file_name("{file}")}.unsaved-" }
+
+// Only a folder, such as `..`, can have no name.
+pub fn file_name(path: Path) -> Text { path.name()?.text() else "" }
 
 fn beside(file: Setting, name: Str) -> Path { "{file.parent_folder()}/{name}" }

@@ -64,7 +64,7 @@ fn run_on_screen(edit state: State, options: Options) -> ui.Ending {
     ui.run(edit state, (edit draft, edit provider) => with ui.View = edit provider {
       view.show(edit draft.app)
       exporting.handle_keys(edit draft.app, options.export_path(), options.file.path())
-      draft.saver.autosave(options.file.path(), edit draft.app)
+      draft.saver.autosave(options.file, edit draft.app)
     })
   })
 
@@ -75,7 +75,7 @@ fn run_on_screen(edit state: State, options: Options) -> ui.Ending {
 
 fn save_or_keep(edit state: State, file: cli.File) {
   // Quitting never writes over a change that was made elsewhere.
-  claim before saving.Saver.save(overwrites: replaces) { not replaces }
+  claim before saving.Saver.save(overwrites: replaced) { replaced is none }
 
   // Changes that aren't saved go in a copy, and are printed just if that fails too.
   claim succeeds == (saving.Saver.finish returned _)

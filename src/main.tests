@@ -225,7 +225,8 @@ test "quitting keeps a copy if another run has written over its saved changes" w
     expect second.wait_for_exit(5s) == 0
     first.type_text("q")
     expect first.wait_for_exit(5s) == 1
-    expect districts_in("county.json.unsaved-1") == ["Fire", "Town", "School", "Port"]
+    expect districts_in("county.json.unsaved-2") == ["Fire", "Town", "School", "Port"]
+    expect read_file("county.json.unsaved-1") == read_file("county.json.unsaved-2")
     expect districts_in("county.json") == ["Fire", "Town", "School", "Park"]
   })
 }
@@ -244,10 +245,10 @@ test "closing the terminal keeps a copy of changes that another run has written 
 
     saved = districts_in("cedar.json")
     expect saved[0] == "Valley Fire" and not saved.has("Port")
-    kept = districts_in("cedar.json.unsaved-1")
+    kept = districts_in("cedar.json.unsaved-2")
     expect kept.size == 8 and kept[0] == "Library" and kept[7] == "Port"
-    expect screen(open("cedar.json.unsaved-1")).contains("8 Port")
-    expect screen(open("cedar.json")).contains("kept beside this file, in cedar.json.unsaved-1")
+    expect screen(open("cedar.json.unsaved-2")).contains("8 Port")
+    expect screen(open("cedar.json")).contains("The latest is\ncedar.json.unsaved-2")
   })
 }
 
@@ -279,7 +280,7 @@ test "w keeps the work of a window that has closed" with scenarios {
     expect becomes_true(2s, () => districts_in("cedar.json")[2] == "Library")
     second.type_text("q")
     expect second.wait_for_exit(5s) == 0 and all_files() == ["cedar.json", "cedar.json.unsaved-1"]
-    expect screen(open("cedar.json")).contains("cedar.json.unsaved-1")
+    expect screen(open("cedar.json")).contains("kept beside this file, in cedar.json.unsaved-1")
   })
 }
 
@@ -501,7 +502,11 @@ test "whatever fails during a w, what was in the file is still there or is whole
     })
 
     scenarios.power_loss()
-    kept = copies_kept()
+
+    // A run that's ended by a signal keeps its own version too.
+    var sheet = small_county(16)
+    sheet.remove_district(0)
+    kept = copies_kept().filter(contents => contents != worksheet_json.encode(sheet).bytes)
     expect kept == [theirs] or (kept.is_empty() and read_file_bytes("county.json") == theirs)
   })
 }
@@ -601,18 +606,20 @@ test "however a run ends, her changes are in the file, or else in a copy, or els
     }
 
     before = read_file("county.json")
+    next_copy = "county.json.unsaved-{copies_kept().size + 1}"
+    expect copies_kept().size <= events.count(event => event is :press_w)
     if is_disk_full { set_disk_fault(:full, optional: true) }
     stop(levy, how)
     exit_code = levy.wait_for_exit(10s)
     after = read_file("county.json")
-    kept = read_file("county.json.unsaved-1")
+    kept = read_file(next_copy)
     hers = worksheet_json.encode(sheet)
     output = levy.terminal_output().replace("\r", "")
     is_printed = output.contains(hers)
 
     expect exit_code
       == if is_printed or kept is not none { how.unsaved_code } else { how.saved_code }
-    expect output.contains("county.json.unsaved-1") == (kept is not none)
+    expect output.contains(next_copy) == (kept is not none)
     if has_foreign_file { expect after == "someone's notes" }
     if not events.has(:add_district) {
       expect after == before and kept is none and not is_printed

@@ -1,4 +1,5 @@
-// Keeps the worksheet's file up to date, without writing over what someone else has put there.
+// Keeps the worksheet's file up to date, without losing what someone else has put there.
+import cli
 import io
 import sha256
 import extra/term_ui as ui
@@ -17,10 +18,13 @@ pub type Saver {
   own_versions: List<[u8; 32]> = [],
   // This is zero if the file has none of this run's changes.
   saved_revision: Int = 0,
-  has_conflict: Bool = false,
+  conflict: Conflict? = none,
 }
 
-pub data ChangedElsewhere {}
+// The file was found to have been changed elsewhere, and no save has gone through since.
+type Conflict = noticed | overwrite_failed
+
+pub data ChangedElsewhere { contents: List<u8> }
 
 // A missing file is an empty worksheet, and is created by the first change.
 pub fn load(path: Path) -> (Worksheet, Saver) {
@@ -31,9 +35,9 @@ pub fn load(path: Path) -> (Worksheet, Saver) {
   (worksheet_json.decode(contents), Saver { own_versions: [sha256.sha256(contents)] })
 }
 
-// Saves the worksheet if it has changed since it was last saved. It's private, so that `overwrites`
-// can only come from the two callers below, which claims cover.
-fn Saver.save(edit self, path: Path, app: App, overwrites: Bool = false) {
+// Saves the worksheet if it has changed since it was last saved. `overwrites` is the one version
+// from elsewhere that it may replace. It's private, so that claims cover all of its callers.
+fn Saver.save(edit self, path: Path, app: App, overwrites: [u8]? = none) {
   // A revision counts as saved only once it has been written.
   claim @saved_revision == if succeeds { app.revision } else { old @saved_revision }
   claim if succeeds and app.revision != old @saved_revision { io.update returned _ }
@@ -44,7 +48,10 @@ fn Saver.save(edit self, path: Path, app: App, overwrites: Bool = false) {
   version = sha256.sha256(contents)
   @own_versions.push_unique(version)
   io.update(path, wait: wait_for_other_save, found => {
-    if found is some(bytes) and not @is_own(bytes) and not overwrites { fail ChangedElsewhere {} }
+    if found is some(bytes) and not @is_own(bytes) and overwrites != bytes {
+      fail ChangedElsewhere { contents: bytes }
+    }
+
     copy contents.bytes
   })
 
@@ -64,14 +71,26 @@ fn Saver.is_intact(self, path: Path) -> Bool {
 
 fn Saver.is_own(self, contents: [u8]) -> Bool { @own_versions.has(sha256.sha256(contents)) }
 
+// Keeps a copy of what was put in the file from elsewhere, and then saves over just that.
+fn Saver.overwrite(edit self, file: cli.File, edit app: App) {
+  @save(file.path(), app) catch ChangedElsewhere(theirs) {
+    kept = copies.keep(file.setting(), theirs.contents)
+    app.notice = "The other version is kept beside this file, in {copies.file_name(kept)}"
+    @save(file.path(), app, overwrites: theirs.contents)
+  }
+}
+
 // Call this from the view. After a failure, the clerk is told and the save is tried again.
-pub fn Saver.autosave(edit self, path: Path, edit app: App) {
-  claim before Saver.save(overwrites: replaces) {
-    not replaces or (old @has_conflict and last ui.is_pressed(key: :char('w')) returned true)
+pub fn Saver.autosave(edit self, file: cli.File, edit app: App) {
+  claim before Saver.save(overwrites: replaced) {
+    replaced is none
+      or (old @conflict is not none and last ui.is_pressed(key: :char('w')) returned true)
   }
 
   // What was put there from elsewhere is kept before it's written over.
-  claim before Saver.save(overwrites: replaces) { not replaces or copies.keep returned _ }
+  claim before Saver.save(overwrites: replaced) {
+    if replaced is some(theirs) { copies.keep(contents: theirs) returned _ }
+  }
 
   // A panic puts this record back as it was before the event, but not the file. So a version has to
   // be known as our own before the event that writes it.
@@ -86,15 +105,25 @@ pub fn Saver.autosave(edit self, path: Path, edit app: App) {
     ui.every("retry", retry_delay)
   }
 
-  overwrites = @has_conflict and ui.is_pressed(:char('w'))
+  overwrites = @conflict is not none and ui.is_pressed(:char('w'))
   if not (is_due or overwrites) { return }
 
-  app.save_problem.clear()
-  @save(path, app, overwrites) catch e {
-    @has_conflict = e is ChangedElsewhere(_)
-    app.save_problem = match e {
-      ChangedElsewhere(_) => "NOT SAVED: the file was changed elsewhere. Press w to write over it, or q to leave it alone, keep this version in a copy beside it and quit."
-      io.Error(problem) => "NOT SAVED, still trying: {problem}. Press q to quit and keep this version in a copy, or print it if that fails too."
+  {
+    if overwrites { @overwrite(file, edit app) } else { @save(file.path(), app) }
+    app.save_problem.clear()
+  } catch e {
+    // A retry mustn't take away the reason that w failed.
+    if @conflict == :overwrite_failed and not overwrites { return }
+    match e {
+      ChangedElsewhere(_) => {
+        @conflict = :noticed
+        app.save_problem = "NOT SAVED: the file was changed elsewhere. Press w to write over it, after keeping a copy of it, or q to leave it alone, keep this version in a copy beside it and quit."
+      }
+      io.Error(problem) if overwrites => {
+        @conflict = :overwrite_failed
+        app.save_problem = "NOT SAVED: {problem}. Press w to try again to keep a copy of the file and write over it, or q to quit and keep this version in a copy, or print it if that fails too."
+      }
+      io.Error(problem) => app.save_problem = "NOT SAVED, still trying: {problem}. Press q to quit and keep this version in a copy, or print it if that fails too."
     }
   }
 }
