@@ -3,6 +3,11 @@ import random { Rng }
 import ./amounts { Cap, Dollars, Mills, Unit, Usd, rate_scale }
 import ./names { Name }
 import ./worksheet { Area, Home, Worksheet }
+import ./worksheet_json
+
+const cedar: [u8] = embed "../examples/cedar-county.json"
+
+pub fn cedar_county() -> Worksheet { worksheet_json.decode(cedar) }
 
 pub fn named(text: Str) -> Name { Name.read(text) else panic("that's a name") }
 

@@ -1,10 +1,8 @@
 // A bill's installments, as the clerk reads them at 80 by 24.
 import ./amounts { Usd }
 import ./clerks { Clerk, clear, down }
-import ./counties { county, named }
-import ./worksheet_json
+import ./counties { cedar_county, county, named }
 
-const cedar: [u8] = embed "../examples/cedar-county.json"
 const heading = "District Needed Rate Tax 1st half 2nd half"
 
 const bungalow: List<Text> = [
@@ -33,7 +31,7 @@ fn clerk_with_home(value: Usd) -> Clerk {
 }
 
 test "each of the example's bills fits whole, with its installments" {
-  var clerk = Clerk(worksheet_json.decode(cedar))
+  var clerk = Clerk(cedar_county())
   expect clerk.bill("3") == bungalow
   expect clerk.bill(down) == [
     "Library 0.652 0.000 0.00 0.00 0.00",
@@ -58,7 +56,7 @@ test "each of the example's bills fits whole, with its installments" {
 }
 
 test "the halves follow a shared cut, and its undoing" {
-  var clerk = Clerk(worksheet_json.decode(cedar))
+  var clerk = Clerk(cedar_county())
   shared = clerk.bill("{down}s3")
   expect shared[..2]
     == ["Library 0.652 0.369 69.17 34.59 34.58", "Valley Fire 1.904 1.077 201.88 100.94 100.94"]
@@ -67,7 +65,7 @@ test "the halves follow a shared cut, and its undoing" {
 }
 
 test "the installments follow the cap" {
-  var clerk = Clerk(worksheet_json.decode(cedar))
+  var clerk = Clerk(cedar_county())
   expect clerk.bill("3c{clear}\r\r") == [
     "Library 0.652 0.652 122.22 61.11 61.11",
     "Valley Fire 1.904 1.904 356.90 178.45 178.45",
@@ -107,7 +105,7 @@ test "a bill of a cent, or of nothing, still has two installments" {
 }
 
 test "a huge bill leaves no wide columns behind to cut the next one's names" {
-  var clerk = Clerk(worksheet_json.decode(cedar))
+  var clerk = Clerk(cedar_county())
   huge = clerk.bill("3e\r{clear}999999999999\r")
   expect huge[3] == "West Schoo… 12.292 12.292 12,291,999,999.99 6,145,999,999.99 6,146,000,000.00"
   expect clerk.bill("u") == bungalow

@@ -1,5 +1,5 @@
 import ./clerks { Clerk, clear, down, escape }
-import ./counties { county, county_with_park, small_county }
+import ./counties { cedar_county, county, county_with_park, small_county }
 
 test "the table shows each district's rate, its shortfall and the cause" {
   var clerk = Clerk(small_county(16))
@@ -191,6 +191,26 @@ test "undo goes to the tab where the change was made, and a new change ends redo
   expect shows(clerk.press("3d1u"), "Bill for Cottage")
   expect not shows(clerk.press("r"), "Cottage")
   expect shows(clerk.press("u1dr"), "There's nothing to redo.")
+}
+
+test "after a move is undone, d deletes the district that was moved" {
+  var clerk = Clerk(cedar_county())
+  expect shows(clerk.press("]ud"), "Deleted Library.")
+}
+
+test "undo and redo select the district that was moved, wherever she has gone since" {
+  var clerk = Clerk(cedar_county())
+  undone = clerk.press("]u")
+  expect undone[3].starts_with("1 Library") and shows(undone, "╭ Library ─")
+  redone = clerk.press("{down.repeat(6)}3r")
+  expect redone[4].starts_with("2 Library") and shows(redone, "╭ Library ─")
+}
+
+test "undo selects the row that was deleted, or the one from before an addition" {
+  var clerk = Clerk(cedar_county())
+  expect shows(clerk.press("{down.repeat(6)}du"), "╭ County ─")
+  expect shows(clerk.press("3{down}{down}aLoft\r900\ru"), "Bill for Farmhouse")
+  expect shows(clerk.press("r"), "Bill for Loft")
 }
 
 test "undo reaches back a hundred changes" {
