@@ -231,6 +231,54 @@ test "a worksheet that starts empty follows the model too" (steps: Steps) {
   follow(Worksheet.new(), steps)
 }
 
+// A row of a tab's table to go to, and one of the list below it.
+data Visit { tab: Tab, row: u8, line: u8 }
+
+fn Clerk.go(edit self, visit: Visit) {
+  _ = @press("{select(Int(visit.tab), visit.row % 8)}\t{down.repeat(visit.line % 8)}\t")
+}
+
+// The worksheet, and where she is in it.
+data Sight { sheet: Worksheet, tab: Tab, row: Size?, line: Size }
+
+fn Sight.of(app: App) -> Sight {
+  Sight { sheet: app.table.sheet, tab: app.tab, row: app.selected(), line: app.line }
+}
+
+type Outings = List<(Change, Visit)> where it.size <= 6
+
+test "undo selects what was selected before any change, and redo what was after it" (
+  sketch: Sketch,
+  outings: Outings,
+) {
+  var clerk = Clerk(sketch.worksheet()), made = List<(Sight, Sight, Visit)>()
+  for (change, visit) in outings {
+    var model = Model.of(clerk.app.table.sheet), keys = model.make(change)
+    last_key = keys.pop() else continue
+    _ = clerk.press(keys)
+    before = Sight.of(clerk.app)
+    _ = clerk.press("{last_key}")
+    after = Sight.of(clerk.app)
+    if after.sheet != before.sheet { made.push((before, after, visit)) }
+    clerk.go(visit)
+  }
+
+  // The second time, it's the redone changes that are undone.
+  for _ in 0..2 {
+    for (before, _, visit) in reverse made {
+      clerk.go(visit)
+      _ = clerk.press("u")
+      expect Sight.of(clerk.app) == before
+    }
+
+    for (_, after, visit) in made {
+      clerk.go(visit)
+      _ = clerk.press("r")
+      expect Sight.of(clerk.app) == after
+    }
+  }
+}
+
 test "any row's form or checklist opens with what it has, so accepting it changes nothing" (
   sketch: Sketch,
 ) {
