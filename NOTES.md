@@ -24,6 +24,7 @@ None.
 14. A line's two halves come to its tax, and differ by at most a cent. Each column of halves adds up
     to its installment, so all of a payment goes to some district.
 15. Whatever `w` writes over from elsewhere is already whole in a copy.
+16. A change and then its undo leave both the worksheet and the selected row as they were.
 
 ## Other rules
 The owner has decided these:
@@ -63,6 +64,8 @@ The rest are our own choices:
 - A form tidies its name even if she didn't retype it. So a row whose name in the file is untidy gets
   the tidy one when it's edited, and has to be given another if that's blank or taken.
 - An area can't be deleted while a sample home is in it.
+- Undo and redo also put back the selection in the list below an area or a home. They don't move her
+  between that list and the table above it.
 - A file that isn't a valid worksheet is refused and left alone.
 - A save that fails is shown and tried again. If the file was changed elsewhere, it's written over
   only when the clerk presses `w`. That key works from the first warning until a save goes through.

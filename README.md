@@ -30,6 +30,9 @@ least 80 by 24.
 
 "Needed" is the rate that a district would have with no cap.
 
+Undo and redo go to the tab where the change was made. Undo selects the row that was selected just
+before the change, and redo the one that was selected just after it.
+
 ## Ranks and protected rates
 
 A rank is one district, or several neighbors in the order that share a cut pro rata. The `#` column
@@ -195,8 +198,9 @@ single units, and a script times changes to 200 districts in one rank over 1,000
 
 The proofs of a change start from the row and the values that it's given. That the keys choose the
 right change and row, what a form opens with, and undo and redo are tested, mostly against a plain
-model. So are reading typed numbers, tidying names, and which spellings count as the same name. That a
-form accepts what's valid, and refuses the rest without changing anything, is only tested too.
+model. So are the rows that undo and redo select, reading typed numbers, tidying names, and which
+spellings count as the same name. That a form accepts what's valid, and refuses the rest without
+changing anything, is only tested too.
 
 That your work reaches the file, and opens as you left it, is tested and not proved. Saving is tried
 with a full or failing disk, a power cut, signals, two runs on one file, and a file that's replaced or

@@ -34,13 +34,17 @@ pub type App {
     @revision > old @revision or (@revision == old @revision and identical(@table, old @table))
   }
 
-// What undo or redo goes back to, and the tab on which to see the change.
-pub data Version { table: Frozen<LevyTable>, tab: Tab }
+// A tab, and the selected rows of its table and of the list below that.
+pub data Place { tab: Tab, row: Size, line: Size }
+
+// What undo or redo goes back to, and where the clerk was just before and after that change.
+pub data Version { table: Frozen<LevyTable>, before: Place, after: Place }
 
 pub fn App.new(take sheet: Worksheet) -> App { App { table: Frozen.of(LevyTable.of(sheet)) } }
 
-// Every change to the worksheet goes through here.
-fn App.change_to(edit self, take sheet: Worksheet) {
+// Every change to the worksheet goes through here. One that moves the selection has to do so by
+// `selects`, and not beforehand, or undo couldn't put it back.
+fn App.change_to(edit self, take sheet: Worksheet, selects: Size? = none) {
   claim identical(@table.sheet, old sheet)
     or (old sheet == old @table.sheet and identical(self, old self))
   claim if old sheet != old @table.sheet {
@@ -48,17 +52,21 @@ fn App.change_to(edit self, take sheet: Worksheet) {
   }
 
   if sheet == @table.sheet { return }
-  @past.push(Version { table: @table, tab: @tab })
+  before = @place()
+  after = Place { ..before, row: selects else before.row }
+  @past.push(Version { table: @table, before, after })
   if @past.size > max_undo_steps { @past.remove(0) }
   @undone.clear()
   @revision += 1
   @table = Frozen.of(LevyTable.of(sheet))
+  @go_to(after)
 }
 
 pub fn App.undo(edit self) {
   version = @past.pop() else return @notice.add("There's nothing to undo.")
   replaced = @switch_to(version)
   @undone.push(replaced)
+  @go_to(version.before)
   @notice = "Undone. Press r to redo."
 }
 
@@ -66,13 +74,32 @@ pub fn App.redo(edit self) {
   version = @undone.pop() else return @notice.add("There's nothing to redo.")
   replaced = @switch_to(version)
   @past.push(replaced)
+  @go_to(version.after)
 }
 
 // Returns the version that it replaces.
 fn App.switch_to(edit self, version: Version) -> Version {
-  @tab = version.tab
   @revision += 1
-  Version { table: replace(edit @table, version.table), tab: version.tab }
+  Version { ..version, table: replace(edit @table, version.table) }
+}
+
+fn App.place(self) -> Place {
+  row = match @tab {
+    :districts => @district
+    :areas => @area
+    :homes => @home
+  }
+
+  Place { tab: @tab, row, line: @line }
+}
+
+fn App.go_to(edit self, place: Place) {
+  (@tab, @line) = (place.tab, place.line)
+  match place.tab {
+    :districts => @district = place.row
+    :areas => @area = place.row
+    :homes => @home = place.row
+  }
 }
 
 // Returns none if this tab's table is empty.
@@ -114,11 +141,15 @@ pub fn App.submit_form(edit self) -> Size? {
     return bad.field
   }
 
-  if form.subject is :district(none) { @district = sheet.districts.size - 1 }
-  if form.subject is :area(none) { @area = sheet.areas.size - 1 }
-  if form.subject is :home(none) { @home = sheet.homes.size - 1 }
+  added: Size? = match form.subject {
+    :district(none) => sheet.districts.size - 1
+    :area(none) => sheet.areas.size - 1
+    :home(none) => sheet.homes.size - 1
+    else => none
+  }
+
   @dialog = :closed
-  @change_to(sheet)
+  @change_to(sheet, selects: added)
   none
 }
 
@@ -142,8 +173,8 @@ pub fn App.submit_checklist(edit self) {
 // Moves the selected district in the order of trimming, and keeps it selected.
 pub fn App.move_district(edit self, direction: Direction) {
   var sheet = @table.sheet
-  @district = sheet.move_district(@district, direction)
-  @change_to(sheet)
+  moved_to = sheet.move_district(@district, direction)
+  @change_to(sheet, selects: moved_to)
 }
 
 pub fn App.toggle_sharing(edit self) {
