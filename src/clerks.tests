@@ -5,6 +5,7 @@ import ./view
 import ./worksheet { Worksheet }
 
 pub const down = "\x1b[B"
+pub const delete = "\x1b[3~"
 pub const escape = "\x1b"
 pub const clear = "\x15"
 

@@ -1,4 +1,4 @@
-import ./clerks { Clerk, clear, down, escape }
+import ./clerks { Clerk, clear, delete, down, escape }
 import ./counties { cedar_county, county, county_with_park, small_county }
 
 test "the table shows each district's rate, its shortfall and the cause" {
@@ -183,6 +183,17 @@ test "a row can be deleted, but not an area that has a home" {
   expect shows(clerk.press("2d"), "Deleted Village.")
   expect clerk.press("1{down}d").has("1 Fire 8,000.00 2.666 2.666 2.00 rounding")
   expect shows(clerk.press("ddd"), "No districts yet.")
+}
+
+test "d deletes nothing from the list below an area, and nor does Delete from a bill" {
+  var clerk = Clerk(cedar_county())
+  expect clerk.press("2{down}{down}\t{down}d")
+    .has("Press Tab first to delete the area. Space changes its districts.")
+  expect clerk.app.table.sheet == cedar_county()
+  expect clerk.press("u").has("There's nothing to undo.")
+  expect shows(clerk.press("\td"), "Deleted Ashford.")
+  expect clerk.press("3\t{delete}").has("Press Tab first to delete the home.")
+  expect clerk.app.table.sheet.homes.size == 4
 }
 
 test "undo goes to the tab where the change was made, and a new change ends redo" {
