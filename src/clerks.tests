@@ -1,5 +1,6 @@
 // A clerk for the other tests. Her Session runs the view with no terminal.
 import extra/term_ui as ui
+import extra/tui
 import ./app { App }
 import ./view
 import ./worksheet { Worksheet }
@@ -18,6 +19,16 @@ pub fn Clerk.new(take sheet: Worksheet, screen_size: (Int, Int) = (80, 24)) -> C
 // Types the keys, and returns the screen's lines without their borders and padding.
 pub fn Clerk.press(edit self, keys: Str) -> List<Text> {
   @session.send_keys(keys, uses_alt: false)
-  frame = @session.render((edit provider) => with ui.View = edit provider { view.show(edit @app) })
-  frame.text().lines().map(line => line.replace("│", " ").words().list().join(" "))
+  @render().text().lines().map(line => line.replace("│", " ").words().list().join(" "))
+}
+
+// Returns the row that's drawn as the one she's on.
+pub fn Clerk.highlighted(edit self) -> Text {
+  text = ui.highlighted_text(@render())
+  [_tab, row] = text.lines() else panic("a tab and one row are highlighted")
+  row
+}
+
+fn Clerk.render(edit self) -> tui.Frame {
+  @session.render((edit provider) => with ui.View = edit provider { view.show(edit @app) })
 }

@@ -196,6 +196,66 @@ test "d deletes nothing from the list below an area, and nor does Delete from a 
   expect clerk.app.table.sheet.homes.size == 4
 }
 
+fn click(row: Int) -> Text { "\x1b[<0;5;{row}M\x1b[<0;5;{row}m" }
+
+test "wherever she is, d and Delete remove the row that's highlighted, or else nothing" {
+  // The clicks are on the table, on a line of the list below it, and past the end of that list.
+  moves: List<Text> = [
+    down,
+    "\t",
+    "\x1b[Z",
+    click(5),
+    click(16),
+    click(20),
+    "e{escape}",
+    "1",
+    "2",
+    "3",
+  ]
+  keys = "{each("2{down}{down}", "3")}{each(moves)}{each(moves)}"
+
+  // One clerk stops to look, and the other types without waiting for the screen.
+  var looker = Clerk(small_county(16)), clerk = Clerk(small_county(16))
+  _ = looker.press(keys)
+  screen = clerk.press(keys + each("d", delete))
+
+  var expected = small_county(16)
+  row = looker.highlighted()
+  notice = match (looker.app.tab, row.words().first() else "") {
+    (:districts, rank) => {
+      expected.remove_district((rank.to_int() else panic("a district's row has a rank")) - 1)
+      "Deleted"
+    }
+    (_, "Fire" | "Town" | "School") => "Press Tab first"
+    (:areas, "Hills") => {
+      expected.remove_area(2)
+      "Deleted"
+    }
+    (:areas, _) => "is in this area"
+    (:homes, name) => {
+      expected.remove_home(if name == "Cottage" { 0 } else { 1 })
+      "Deleted"
+    }
+  }
+
+  expect clerk.app.table.sheet == expected and shows(screen, notice)
+}
+
+test "the other keys work from the list below a table as they do from the table" {
+  tab = each("2", "3")
+  keys = each("aNew\r1\r", "eX\r\r", "\rX\r\r", "c{clear}9\r\r", "eX\r\rur")
+  var above = Clerk(small_county(16)), below = Clerk(small_county(16))
+  _ = above.press("{tab}{down}{keys}")
+  _ = below.press("{tab}{down}\t{keys}")
+  expect below.app.revision > 0 and below.app.table.sheet == above.app.table.sheet
+}
+
+test "Space works from the list below an area, and once that's empty she's back on the area" {
+  var clerk = Clerk(small_county(16))
+  expect shows(clerk.press("2{down}{down}\t a\rd"), "Press Tab first")
+  expect shows(clerk.press(" a\rd"), "Deleted Hills.")
+}
+
 test "undo goes to the tab where the change was made, and a new change ends redo" {
   var clerk = Clerk(small_county(16))
   expect shows(clerk.press("e\r\ru"), "There's nothing to undo.")
