@@ -18,7 +18,7 @@ least 80 by 24.
 |-|-|
 | `1` `2` `3`, or Left and Right | Show the districts, the areas or the sample homes |
 | Up, Down | Select a row. Tab moves to the list below an area or a home, to scroll it |
-| `a`, `e` or Enter, `d` | Add, edit or delete a row |
+| `a`, `e` or Enter, `d` | Add, edit or delete a row. Nothing is deleted while you're in the list below an area or a home |
 | Space | Check off a district's areas, or an area's districts |
 | `[` `]` | Trim the selected district sooner or later |
 | `s` | Join the selected district's rank to the one above, or split the rank there |

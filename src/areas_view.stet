@@ -6,6 +6,8 @@ import ./area_rates { AreaRates }
 import ./cells { Row, name_column, number_column, word_column }
 import ./levy_table { LevyTable }
 
+pub const lower_list = "covering"
+
 pub fn show(edit app: App) {
   table = app.table
   ui.panel("Areas", height: :fill, () => {
@@ -33,7 +35,7 @@ pub fn show(edit app: App) {
       name_column("Cut forced by"),
     ]
     app.line = cells.table(
-      "covering",
+      lower_list,
       columns,
       covering.size,
       app.line,

@@ -9,6 +9,8 @@ import ./installments { Installments }
 import ./levy_table { LevyTable }
 import ./worksheet { Home }
 
+pub const lower_list = "bill"
+
 pub fn show(edit app: App) {
   table = app.table
   homes = table.sheet.homes
@@ -42,7 +44,7 @@ pub fn show(edit app: App) {
       money_column("2nd half", installments.second_halves),
     ]
     app.line = cells.table(
-      "bill",
+      lower_list,
       columns,
       bill.districts.size,
       app.line,

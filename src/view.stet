@@ -50,7 +50,10 @@ fn shortcuts(edit app: App) {
 
 fn row_shortcuts(edit app: App, row: Size) {
   if ui.is_pressed(:char('e'), help: "edit") or ui.is_pressed(:enter) { app.open_row(row) }
-  if ui.is_pressed(:char('d'), help: "delete") or ui.is_pressed(:delete) { app.remove(row) }
+  if ui.is_pressed(:char('d'), help: "delete") or ui.is_pressed(:delete) {
+    delete_row(edit app, row)
+  }
+
   match app.tab {
     :districts => {
       if ui.is_pressed(:char(' '), help: "areas") { app.open_checklist(:areas_of(row)) }
@@ -63,6 +66,17 @@ fn row_shortcuts(edit app: App, row: Size) {
       app.open_checklist(:districts_over(row))
     }
     :homes => {}
+  }
+}
+
+// In the list below a table, the row that she's on isn't the one that would be deleted.
+fn delete_row(edit app: App, row: Size) {
+  if ui.has_focus(areas_view.lower_list) {
+    app.notice = "Press Tab first to delete the area. Space changes its districts."
+  } else if ui.has_focus(homes_view.lower_list) {
+    app.notice = "Press Tab first to delete the home."
+  } else {
+    app.remove(row)
   }
 }
 
