@@ -85,4 +85,4 @@ The rest are our own choices:
   it's saved again. If it has been changed elsewhere, it's left alone, and her changes count as unsaved.
 - An export asks before it replaces a file, and never replaces the worksheet, or takes the name of
   one that hasn't been saved yet.
-- A name or a number that doesn't fit the screen ends in an ellipsis. The export has every digit.
+- A number, a title or a sentence that doesn't fit ends in an ellipsis. The export has every digit.

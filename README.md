@@ -118,6 +118,11 @@ case, and how an accent was typed, any other difference still counts. So two nam
 if one has another kind of space or invisible character, or a letter from another alphabet. The names
 in a file are read as they are, so a tidy name can also look like an untidy one that's already there.
 
+A name that doesn't fit in a table, a checklist or a form's list of areas loses its middle, as in
+"Fire Protecti…strict No. 12". Its start and its end share the room as evenly as whole characters allow,
+and any odd column goes to the start. So names that differ only in the middle can still read alike. The
+file and the export have every name whole.
+
 ## What's proved
 
 The rates, for any worksheet:

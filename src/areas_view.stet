@@ -50,12 +50,12 @@ fn area_row(table: LevyTable, at: Size) -> Row {
   rates = AreaRates.of(table, at)
   Row {
     cells: [
-      area.name.text,
-      dollars(area.value.units),
-      mills(rates.needed, unit),
-      mills(rates.combined, unit),
-      if rates.room is some(left) { mills(left, unit) } else { "" },
-      if rates.is_at_cap { "AT CAP" } else { "" },
+      :name(area.name),
+      :text(dollars(area.value.units)),
+      :text(mills(rates.needed, unit)),
+      :text(mills(rates.combined, unit)),
+      :text(if rates.room is some(left) { mills(left, unit) } else { "" }),
+      :text(if rates.is_at_cap { "AT CAP" } else { "" }),
     ],
     is_capped: rates.is_at_cap,
   }
@@ -64,13 +64,13 @@ fn area_row(table: LevyTable, at: Size) -> Row {
 fn district_row(table: LevyTable, district: Size, area: Size) -> Row {
   Row {
     cells: [
-      table.sheet.districts[district].name.text,
-      mills(table.needed_rates[district], table.sheet.unit),
-      mills(table.rates[district], table.sheet.unit),
+      :name(table.sheet.districts[district].name),
+      :text(mills(table.needed_rates[district], table.sheet.unit)),
+      :text(mills(table.rates[district], table.sheet.unit)),
       match table.forced_by[district] {
-        none => ""
-        some(tightest) if tightest == area => "this area"
-        some(tightest) => table.sheet.areas[tightest].name.text
+        none => :text("")
+        some(tightest) if tightest == area => :text("this area")
+        some(tightest) => :name(table.sheet.areas[tightest].name)
       },
     ],
     is_capped: table.forced_by[district] is not none,

@@ -65,6 +65,19 @@ fn best_cut(name: [Character], columns: Int) -> Text {
   text
 }
 
+test "a name of any characters is cut evenly, to any width" (name: List<Character>) {
+  shown = name.first_items(16)
+  for columns in -1..=width_of(shown) {
+    expect shortened(spelled(shown), columns) == best_cut(shown, columns)
+  }
+}
+
+expect shortened("abcdef", 4) == "ab…f"
+expect shortened("abcdef", 2) == "a…"
+expect shortened("abcdef", 1) == "…"
+expect shortened("第一消防区", 7) == "第一…区"
+expect shortened("a\u{200b}bcdef", 4) == "a\u{200b}b…f"
+
 // Everywhere that a name is listed: the keys to get there, and how many words it comes after a
 // mark.
 table Spot          | keys: Str | mark: Str | distance: Int {

@@ -23,7 +23,7 @@ pub fn show(edit app: App) {
         table.sheet.districts[at].name
       }
 
-      ui.label("[{if list.checked[at] { "x" } else { " " }}] {name.text}")
+      cells.name_label(name, mark: if list.checked[at] { "[x] " } else { "[ ] " })
     })
 
     ui.label("")

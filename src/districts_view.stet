@@ -39,14 +39,14 @@ fn row(table: LevyTable, at: Size) -> Row {
   district = table.sheet.districts[at]
   Row {
     cells: [
-      "{table.ranks[at]}",
-      district.name.text,
-      dollars(district.request.units),
-      mills(table.needed_rates[at], table.sheet.unit),
-      mills(table.rates[at], table.sheet.unit),
-      if district.is_protected() { "P" } else { "" },
-      dollars(Revenue.of(table, at).shortfall),
-      cause(table, at),
+      :text("{table.ranks[at]}"),
+      :name(district.name),
+      :text(dollars(district.request.units)),
+      :text(mills(table.needed_rates[at], table.sheet.unit)),
+      :text(mills(table.rates[at], table.sheet.unit)),
+      :text(if district.is_protected() { "P" } else { "" }),
+      :text(dollars(Revenue.of(table, at).shortfall)),
+      :text(cause(table, at)),
     ],
     is_capped: table.forced_by[at] is not none,
   }

@@ -54,7 +54,7 @@ fn area_choice(edit form: Form, sheet: Worksheet) {
   ui.row(height: :fixed(min(sheet.areas.size, 6)), () => {
     ui.label("Area (Up, Down)", width: :fixed(label_width))
     form.area = ui.list("area", sheet.areas.size, form.area, takes_focus: false, at => {
-      ui.label("{if at == form.area { "(*)" } else { "( )" }} {sheet.areas[at].name.text}")
+      cells.name_label(sheet.areas[at].name, mark: if at == form.area { "(*) " } else { "( ) " })
     })
   })
 }

@@ -70,12 +70,12 @@ fn home_row(table: LevyTable, home: Home) -> Row {
   bill = Bill.of(table, home)
   Row {
     cells: [
-      home.name.text,
-      table.sheet.areas[home.area].name.text,
-      dollars(home.value.units),
-      dollars(bill.total_without_cap),
-      dollars(bill.total),
-      dollars(bill.savings),
+      :name(home.name),
+      :name(table.sheet.areas[home.area].name),
+      :text(dollars(home.value.units)),
+      :text(dollars(bill.total_without_cap)),
+      :text(dollars(bill.total)),
+      :text(dollars(bill.savings)),
     ],
     is_capped: bill.savings > 0,
   }
@@ -85,12 +85,12 @@ fn bill_row(table: LevyTable, bill: Bill, installments: Installments, line: Size
   district = bill.districts[line]
   Row {
     cells: [
-      table.sheet.districts[district].name.text,
-      mills(table.needed_rates[district], table.sheet.unit),
-      mills(table.rates[district], table.sheet.unit),
-      dollars(bill.taxes[line]),
-      dollars(installments.first_halves[line]),
-      dollars(installments.second_halves[line]),
+      :name(table.sheet.districts[district].name),
+      :text(mills(table.needed_rates[district], table.sheet.unit)),
+      :text(mills(table.rates[district], table.sheet.unit)),
+      :text(dollars(bill.taxes[line])),
+      :text(dollars(installments.first_halves[line])),
+      :text(dollars(installments.second_halves[line])),
     ],
     is_capped: table.forced_by[district] is not none,
   }

@@ -107,6 +107,6 @@ test "a bill of a cent, or of nothing, still has two installments" {
 test "a huge bill leaves no wide columns behind to cut the next one's names" {
   var clerk = Clerk(cedar_county())
   huge = clerk.bill("3e\r{clear}999999999999\r")
-  expect huge[3] == "West Schoo… 12.292 12.292 12,291,999,999.99 6,145,999,999.99 6,146,000,000.00"
+  expect huge[3] == "West …hools 12.292 12.292 12,291,999,999.99 6,145,999,999.99 6,146,000,000.00"
   expect clerk.bill("u") == bungalow
 }
