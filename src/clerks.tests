@@ -6,6 +6,8 @@ import ./view
 import ./worksheet { Worksheet }
 
 pub const down = "\x1b[B"
+pub const left = "\x1b[D"
+pub const home_key = "\x1b[H"
 pub const delete = "\x1b[3~"
 pub const escape = "\x1b"
 pub const clear = "\x15"

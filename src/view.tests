@@ -1,4 +1,4 @@
-import ./clerks { Clerk, clear, delete, down, escape }
+import ./clerks { Clerk, clear, delete, down, escape, home_key, left }
 import ./counties { cedar_county, county, county_with_park, small_county }
 
 test "the table shows each district's rate, its shortfall and the cause" {
@@ -99,6 +99,12 @@ test "a form with a mistake stays open at the field to correct" {
   expect shows(clerk.press("0\r"), "The name Fire is already in use.")
   expect clerk.app.table.sheet == small_county(16)
   expect shows(clerk.press(" 2\r\r"), "4 fire 2 12,500.00")
+}
+
+test "Ctrl-U clears a field from its start, or from its middle" {
+  var clerk = Clerk(cedar_county())
+  expect clerk.press("c{home_key}{clear}1\r\r")[0].ends_with("Cap 1.000, unit 0.001, per $1,000")
+  expect clerk.press("e{left}{left}{clear}Parks\r\r")[3].starts_with("1 Parks 610,000.00")
 }
 
 test "a name that only looks like one in use, or like a blank, is refused as that one is" {
