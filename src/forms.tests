@@ -1,5 +1,5 @@
 import ./app { Tab }
-import ./clerks { Clerk, clear }
+import ./clerks { Clerk, clear, left }
 import ./counties { small_county }
 
 type Role = kept | gap | dropped
@@ -55,4 +55,27 @@ test "any form enters a name as its words with one space between, and refuses on
   }
 
   expect Name.read(words.join(" ")) == entered
+}
+
+fn Clerk.form_after(edit self, keys: Str) -> Form {
+  _ = @press(keys)
+  :form(form) = @app.dialog else panic("a form is open")
+  form
+}
+
+test "in any form, Ctrl-U empties just the field that she's in, wherever the cursor is" {
+  var clerk = Clerk(small_county(16))
+  opened = clerk.form_after(each("a", "e", "2a", "2e", "3a", "3e", "c", "p"))
+  field = each(0..opened.fields.size)
+  var expected = clerk.form_after("é9\t".repeat(opened.fields.size) + "\t".repeat(field))
+  steps = each(0..=expected.fields[field].char_count())
+  expected.fields[field] = ""
+  expect clerk.form_after(left.repeat(steps) + clear) == expected
+  expected.fields[field] = "12"
+  expect clerk.form_after("12") == expected
+}
+
+test "after Ctrl-U at the end of a field, Ctrl-Y or Ctrl-_ brings its text back" {
+  var clerk = Clerk(small_county(16))
+  expect clerk.form_after("e{clear}{each("\x19", "\x1f")}").fields[0] == "Fire"
 }
