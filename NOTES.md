@@ -63,6 +63,7 @@ The rest are our own choices:
 - Two districts, or two areas, can't have the same name, ignoring case. Two homes can.
 - A form tidies its name even if she didn't retype it. So a row whose name in the file is untidy gets
   the tidy one when it's edited, and has to be given another if that's blank or taken.
+- After Ctrl-U, Ctrl-Y brings back only what was left of the cursor.
 - An area can't be deleted while a sample home is in it.
 - Undo and redo also put back the selection in the list below an area or a home. They don't move her
   between that list and the table above it.

@@ -24,6 +24,7 @@ least 80 by 24.
 | `s` | Join the selected district's rank to the one above, or split the rank there |
 | `p` | Set the selected district's protected rate |
 | `c` | Set the cap, and the unit that rates round down to |
+| Ctrl-U | In a form, empty the field that you're in |
 | `u` `r` | Undo and redo, up to 100 changes |
 | `x` | Export each district's rate and shortfall as CSV, to `--export` or else ./levy-rates.csv |
 | `q` | Quit |

@@ -25,6 +25,7 @@ pub fn show(edit app: App) {
   (title, labels) = captions(form.subject)
   ui.dialog("form", title, width: :fixed(62), () => {
     is_done = fields(edit form, labels)
+    finish_clearing(edit form)
     if form.subject is :home(_) { area_choice(edit form, app.table.sheet) }
     ui.text(form.problem, style: ui.theme().error)
     ui.label("Enter next or accept  Ctrl-U clear  Esc cancel", style: cells.muted_style)
@@ -47,6 +48,20 @@ fn fields(edit form: Form, labels: [Str]) -> Bool {
   }
 
   is_done
+}
+
+// An input's own Ctrl-U cuts only what's left of the cursor, so this empties the rest. It waits for
+// the next pass, in which the input gets the key, or Ctrl-Y would have nothing to bring back.
+fn finish_clearing(edit form: Form) {
+  for at, edit field in form.fields {
+    if form.is_clearing and ui.has_focus(field_names[at]) { field.clear() }
+  }
+
+  form.is_clearing = false
+  ui.intercept_keys(event => {
+    form.is_clearing = event is :key(:char('u'), :ctrl)
+    false
+  })
 }
 
 // The list takes no focus, so Up and Down choose the area from either field.

@@ -7,7 +7,14 @@ import ./worksheet { Area, District, Home, Worksheet, with_row }
 pub type Subject = district(Size?) | area(Size?) | home(Size?) | limits | protection(district: Size)
 
 // A home's form also has a choice of area.
-pub data Form { subject: Subject, fields: List<Text>, area: Size = 0, problem: Text = "" }
+pub data Form {
+  subject: Subject,
+  fields: List<Text>,
+  area: Size = 0,
+  problem: Text = "",
+  // Ctrl-U has been pressed, and its field has yet to be emptied.
+  is_clearing: Bool = false,
+}
 
 pub data BadField { field: Size, message: Text }
 
