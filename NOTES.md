@@ -41,6 +41,10 @@ The owner has decided these:
 - A district's explanation that outruns its panel may end in an ellipsis, even among the names of those
   who share its rank.
 - Every bill has two installments, however small it is, and a zero is shown as 0.00.
+- Work may be lost if the worksheet's folder and the terminal are both gone.
+- Columns may stay wide after a large number goes, until the clerk leaves the tab.
+- Nothing in a dialog counts as entered until it's accepted.
+- An export may be refused while the worksheet's folder can't be reached.
 
 The rest are our own choices:
 - A new worksheet has no cap, and a unit of 0.001. A blank cap means none.

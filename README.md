@@ -104,7 +104,8 @@ If a run ends with changes that can't be saved, as when another window has writt
 your version goes in a new file beside it, such as `cedar.json.unsaved-1`. That holds for `q`, Ctrl-C,
 a closed or failed terminal and SIGTERM. The closing message names the copy, which is a whole worksheet
 and opens like any other. The program never deletes one, and until you do, opening the worksheet shows
-a notice that names the latest. If no copy can be written either, the worksheet is printed.
+a notice that names the latest. If no copy can be written either, the worksheet is printed. A copy has
+the permissions of any new file, so others may be able to read it even if they can't read the worksheet.
 
 To write over a file that was changed elsewhere, press `w` at the NOT SAVED warning. It first keeps
 what's in the file as the next copy, byte for byte, even if that isn't a worksheet, and a notice names

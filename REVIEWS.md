@@ -1,5 +1,7 @@
 # Reviews
 
+The owner has since settled all eleven of the questions below. README.md and NOTES.md have the rules.
+
 ## 2027-01-08, at 198c29c
 No bug found: no wrong figure, panic or slow change, and no lost work beyond the gaps listed below.
 

@@ -49,3 +49,17 @@ with with_unsaved_change("frozen.json") as window:
     window.close()
     assert window.program.wait(60) == -signal.SIGTERM
 check_copy("frozen.json")
+
+# What w writes over is kept first, whatever its size or its bytes, in a file like any new one.
+os.umask(0o022)
+with with_unsaved_change("private.json") as window:
+    theirs = bytes(range(256)) * 40_000
+    (LEVIES / "private.json").write_bytes(theirs)
+    (LEVIES / "private.json").chmod(0o600)
+    window.type("wq")
+    while window.read():
+        pass
+    assert window.program.wait(60) == 0
+kept = LEVIES / "private.json.unsaved-1"
+assert kept.read_bytes() == theirs and kept.stat().st_mode & 0o777 == 0o644
+assert json.loads((LEVIES / "private.json").read_text())["districts"][0]["name"] == "Valley Fire"
