@@ -174,7 +174,7 @@ Changes to a worksheet:
 - Moving or deleting a district doesn't change which of the others share a rank. One that's moved ends
   up alone. It leaves its shared rank, or else passes one whole neighboring rank, if there is one.
 - No district or home refers to an area that isn't in the worksheet. No two districts, or two areas,
-  share a name.
+  share a name, though two homes can.
 - A change that's refused for one of those reasons changes nothing.
 
 Files, of which only these parts are proved:
