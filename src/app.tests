@@ -1,6 +1,6 @@
 // Makes generated changes with the keys, and compares the worksheet with a plain model after each.
 import ./amounts { Cap, ProtectedRate, Unit, Usd }
-import ./clerks { Clerk, clear, down, escape }
+import ./clerks { Clerk, clear, down, escape, select, up }
 import ./counties { Sketch }
 import ./worksheet_json
 
@@ -68,11 +68,6 @@ type Change =
 type Step = change(Change) | undo | redo
 type Steps = List<Step> where it.size <= 12
 
-const up = "\x1b[A"
-const first_row = "\x1b[H"
-
-fn select(list: Size, row: Int) -> Text { "{list + 1}{first_row}{down.repeat(row)}" }
-
 // Makes the change in the model, and returns the keys that ask the program for it.
 fn Model.make(edit self, change: Change) -> Text {
   match change {
@@ -80,12 +75,12 @@ fn Model.make(edit self, change: Change) -> Text {
       "{Int(tab) + 1}a" + @enter(Int(tab), none, name.text, amount, area)
     :amend(tab, row, name, amount, area) => {
       at = @row(Int(tab), row) else return ""
-      "{select(Int(tab), at)}e" + @enter(Int(tab), at, name.text, amount, area)
+      "{select(tab, at)}e" + @enter(Int(tab), at, name.text, amount, area)
     }
     :delete(tab, row) => {
       at = @row(Int(tab), row) else return ""
       @delete(Int(tab), at)
-      "{select(Int(tab), at)}d"
+      "{select(tab, at)}d"
     }
     :toggle(district_row, area_row, is_from_area) => {
       district = @row(districts, district_row) else return ""
@@ -93,13 +88,13 @@ fn Model.make(edit self, change: Change) -> Text {
       name = copy @lists[areas][area].name
       edit covered = @lists[districts][district].areas
       if covered.has(name) { covered.swap_remove(name) } else { covered.add(name) }
-      if is_from_area { return "{select(areas, area)} {down.repeat(district)} \r" }
-      "{select(districts, district)} {down.repeat(area)} \r"
+      if is_from_area { return "{select(:areas, area)} {down.repeat(district)} \r" }
+      "{select(:districts, district)} {down.repeat(area)} \r"
     }
     :move(row, is_later) => {
       at = @row(districts, row) else return ""
       @move(at, if is_later { 1 } else { -1 })
-      select(districts, at) + if is_later { "]" } else { "[" }
+      select(:districts, at) + if is_later { "]" } else { "[" }
     }
     :share(row) => {
       at = @row(districts, row) else return ""
@@ -110,12 +105,12 @@ fn Model.make(edit self, change: Change) -> Text {
         }
       }
 
-      "{select(districts, at)}s"
+      "{select(:districts, at)}s"
     }
     :protect(row, rate) => {
       at = @row(districts, row) else return ""
       @lists[districts][at].protected = rate else 0
-      "{select(districts, at)}p{clear}{rate?.text() else ""}\r"
+      "{select(:districts, at)}p{clear}{rate?.text() else ""}\r"
     }
     :set_limits(cap, unit) => {
       (@cap, @unit) = (cap, unit)
@@ -235,7 +230,7 @@ test "a worksheet that starts empty follows the model too" (steps: Steps) {
 data Visit { tab: Tab, row: u8, line: u8 }
 
 fn Clerk.go(edit self, visit: Visit) {
-  _ = @press("{select(Int(visit.tab), visit.row % 8)}\t{down.repeat(visit.line % 8)}\t")
+  _ = @press("{select(visit.tab, visit.row % 8)}\t{down.repeat(visit.line % 8)}\t")
 }
 
 // The worksheet, and where she is in it.
@@ -287,7 +282,7 @@ test "any row's form or checklist opens with what it has, so accepting it change
   _ = clerk.press("c\r\r")
   for list, entries in Model.of(sheet).lists {
     for row in 0..entries.size {
-      _ = clerk.press("{select(list, row)}e\r\r")
+      _ = clerk.press("{select(Tab.all[list], row)}e\r\r")
       if list == districts { _ = clerk.press("p\r") }
 
       // With no districts there's no checklist, and the Enter would open a form.

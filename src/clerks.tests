@@ -1,16 +1,22 @@
 // A clerk for the other tests. Her Session runs the view with no terminal.
 import extra/term_ui as ui
 import extra/tui
-import ./app { App }
+import ./app { App, Tab }
 import ./view
 import ./worksheet { Worksheet }
 
+pub const up = "\x1b[A"
 pub const down = "\x1b[B"
 pub const left = "\x1b[D"
 pub const home_key = "\x1b[H"
 pub const delete = "\x1b[3~"
 pub const escape = "\x1b"
-pub const clear = "\x15"
+pub const clear = "\x15"  // Ctrl-U
+
+// Returns the keys that go to a row of a tab's table.
+pub fn select(tab: Tab, row: Int) -> Text { "{Int(tab) + 1}{home_key}{down.repeat(row)}" }
+
+pub fn shows(screen: [Text], text: Str) -> Bool { screen.any(line => line.contains(text)) }
 
 pub data Clerk { app: App, session: ui.Session }
 

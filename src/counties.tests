@@ -5,9 +5,9 @@ import ./names { Name }
 import ./worksheet { Area, Home, Worksheet }
 import ./worksheet_json
 
-const cedar: [u8] = embed "../examples/cedar-county.json"
+pub const cedar_json: [u8] = embed "../examples/cedar-county.json"
 
-pub fn cedar_county() -> Worksheet { worksheet_json.decode(cedar) }
+pub fn cedar_county() -> Worksheet { worksheet_json.decode(cedar_json) }
 
 pub fn named(text: Str) -> Name { Name.read(text) else panic("that's a name") }
 

@@ -1,18 +1,12 @@
 // Shared ranks and protected rates, as the clerk enters and reads them at 80 by 24.
 import csv
 import random
-import ./clerks { Clerk, clear, down, escape }
+import ./clerks { Clerk, clear, down, escape, home_key, select }
 import ./amounts { Mills }
-import ./counties { county }
+import ./counties { cedar_county, county }
 import ./rates_csv
-import ./worksheet_json
 
-const cedar: [u8] = embed "../examples/cedar-county.json"
-const first_row = "\x1b[H"
-
-fn select(row: Int) -> Text { "1{first_row}{down.repeat(row)}" }
-
-fn protect(row: Int, rate: Str) -> Text { "{select(row)}p{clear}{rate}\r" }
+fn protect(row: Int, rate: Str) -> Text { "{select(:districts, row)}p{clear}{rate}\r" }
 
 // Types the keys, and returns the screen as one line, so that it doesn't matter where a sentence
 // wraps.
@@ -27,7 +21,7 @@ fn Clerk.exported(self, title: Str) -> List<Text> {
 fn Clerk.rates(self) -> Text { @exported("Rate per $1000").join(" ") }
 
 test "s shares the example's cut between the Library and Valley Fire, and then splits them again" {
-  var clerk = Clerk(worksheet_json.decode(cedar))
+  var clerk = Clerk(cedar_county())
   screen = clerk.press("{down}s")
   expect screen[3..5] == [
     "1 Library 610,000.00 0.652 0.369 264,855.85 CAP",
@@ -38,20 +32,20 @@ test "s shares the example's cut between the Library and Valley Fire, and then s
   expect clerk.rates() == "0.369 1.077 4.816 4.104 10.992 12.292 3.946"
 
   reason = "Millbrook Flats within the cap. Shares its rank there with"
-  expect clerk.read(select(0)).contains("{reason} Valley Fire.")
-  expect clerk.read(select(1)).contains("{reason} Library.")
+  expect clerk.read(select(:districts, 0)).contains("{reason} Valley Fire.")
+  expect clerk.read(select(:districts, 1)).contains("{reason} Library.")
 
   bill = clerk.press("3")
   expect bill.has("Library 0.652 0.369 69.17 34.59 34.58")
   expect bill.has("Valley Fire 1.904 1.077 201.88 100.94 100.94")
   expect bill.has("Total $4,217.63 1st half $2,108.82 2nd half $2,108.81")
 
-  _ = clerk.press("{select(1)}s")
+  _ = clerk.press("{select(:districts, 1)}s")
   expect clerk.rates() == "0.000 1.446 4.816 4.104 10.992 12.292 3.946"
 }
 
 test "s is refused on the first row, and neither s nor p works on another tab" {
-  var clerk = Clerk(worksheet_json.decode(cedar))
+  var clerk = Clerk(cedar_county())
   expect clerk.press("s").has("The first district has no rank above it to share.")
   _ = clerk.press("{down}2{down}sp3{down}sp")
   expect clerk.app.revision == 0 and clerk.app.dialog is :closed
@@ -65,14 +59,14 @@ test "an explanation names just those of the rank that cover the named area" {
       [("Fire", 1_600_000, [0, 1]), ("Park", 800_000, [0]), ("Port", 1_200_000, [1])],
     )
   )
-  screen = clerk.read("{down}s{down}s{first_row}")
+  screen = clerk.read("{down}s{down}s{home_key}")
   expect screen.contains("keep West within the cap. Shares its rank there with Port.")
   expect clerk.read(down).contains("keep East within the cap. Shares its rank there with Fire.")
   expect clerk.read(down).contains("keep West within the cap. Shares its rank there with Fire.")
 }
 
 test "a protected rate comes before the rest of the rank's, and survives undo, redo and a new name" {
-  var clerk = Clerk(worksheet_json.decode(cedar))
+  var clerk = Clerk(cedar_county())
   for (keys, rates) in [
     ("{down}s{protect(0, "0.5")}", "0.570 0.876"),
     ("u", "0.369 1.077"),
@@ -87,7 +81,7 @@ test "a protected rate comes before the rest of the rank's, and survives undo, r
 }
 
 test "a protected rate passes the cut to later districts, and blank or zero ends that" {
-  var clerk = Clerk(worksheet_json.decode(cedar))
+  var clerk = Clerk(cedar_county())
   _ = clerk.press(protect(0, "0.5009"))
   expect clerk.rates().starts_with("0.500 0.946 4.816")
   expect clerk.read(protect(0, "0.9")).contains("Loses nothing to the cap")
@@ -97,11 +91,11 @@ test "a protected rate passes the cut to later districts, and blank or zero ends
 
   nothing = each("", " ", "0", "0.000")
   _ = clerk.press(protect(0, nothing) + protect(1, nothing))
-  expect clerk.app.table.sheet == worksheet_json.decode(cedar)
+  expect clerk.app.table.sheet == cedar_county()
 }
 
 test "the form refuses a protected rate that's out of range or has too many places" {
-  var clerk = Clerk(worksheet_json.decode(cedar))
+  var clerk = Clerk(cedar_county())
   screen = clerk.read(protect(0, each("-1", "1000.000001", "0.1234567", "0,5", "x")))
   expect screen.contains("Enter a rate from 0 to 1000")
   _ = clerk.press(escape)
@@ -111,7 +105,7 @@ test "the form refuses a protected rate that's out of range or has too many plac
 }
 
 test "the key help shows s, p and r" {
-  var clerk = Clerk(worksheet_json.decode(cedar))
+  var clerk = Clerk(cedar_county())
   expect clerk.press("")[22..] == [
     "a add e edit d delete space areas [ trim sooner ] trim later s share rank",
     "p protect c cap & unit u undo r redo q quit",
@@ -119,7 +113,7 @@ test "the key help shows s, p and r" {
 }
 
 test "a protected rate is marked, explained and exported as it was entered" {
-  var clerk = Clerk(worksheet_json.decode(cedar))
+  var clerk = Clerk(cedar_county())
   screen = clerk.press(protect(0, "0.5009"))
   expect screen[3..5] == [
     "1 Library 610,000.00 0.652 0.500 P 142,325.00 CAP",
@@ -140,7 +134,7 @@ fn Clerk.said_to_be_below(edit self) -> List<Int> {
   var rows = List<Int>()
   for row, note in @exported("Note") {
     is_below = note.contains("below its protected rate")
-    expect @read(select(row)).contains("below its protected rate") == is_below
+    expect @read(select(:districts, row)).contains("below its protected rate") == is_below
     if is_below { rows.push(row) }
   }
 
@@ -152,7 +146,7 @@ test "a rate that's below its protected part is said to be" {
     Clerk(county(10, [("Town", 100_000_000)], [("Fire", 800_000, [0]), ("School", 900_000, [0])]))
   _ = clerk.press(protect(0, "6") + protect(1, "7"))
   expect clerk.rates() == "3.000 7.000" and clerk.said_to_be_below() == [0]
-  _ = clerk.press("{select(1)}s")
+  _ = clerk.press("{select(:districts, 1)}s")
   expect clerk.rates() == "4.615 5.385" and clerk.said_to_be_below() == [0, 1]
   _ = clerk.press("c{clear}\r\r")
   expect clerk.rates() == "8.000 9.000" and clerk.said_to_be_below() == []
@@ -165,7 +159,7 @@ fn explanation_on(screen: [Text]) -> Text {
 }
 
 test "the example's explanations fit whole, however it's ranked and protected" (seed: u64) {
-  var rng = random.new(seed), sheet = worksheet_json.decode(cedar)
+  var rng = random.new(seed), sheet = cedar_county()
   sheet.unit = 0.000001
   for _ in 0..20 { _ = sheet.move_district(rng.below(7), :later) }
   for at in 0..7 {
@@ -178,8 +172,8 @@ test "the example's explanations fit whole, however it's ranked and protected" (
   var narrow = Clerk(sheet), wide = Clerk(sheet, (300, 24))
   for row in 0..7 {
     // With nothing to undo, u shows a notice, which takes a line too.
-    screen = narrow.press("{select(row)}u")
-    expect explanation_on(screen) == explanation_on(wide.press(select(row)))
+    screen = narrow.press("{select(:districts, row)}u")
+    expect explanation_on(screen) == explanation_on(wide.press(select(:districts, row)))
     expect screen[10].starts_with("In all")
   }
 }

@@ -6,7 +6,7 @@ import server/scenarios {
   HostProcess, becomes_true, holds, main_host, read_file, read_file_bytes, remove_file, run_command,
   set_disk_fault, wait, start_command, write_file,
 }
-import ./counties { named, small_county }
+import ./counties { cedar_county, cedar_json, named, small_county }
 
 // Runs a scene on a machine that has the small county in county.json.
 fn with_county(scene: fn()) {
@@ -14,11 +14,9 @@ fn with_county(scene: fn()) {
   scenarios.run(main, autostart: false, files: [("county.json", saved.bytes)], scene)
 }
 
-const cedar: [u8] = embed "../examples/cedar-county.json"
-
 // The same, with the example in cedar.json.
 fn with_cedar(scene: fn()) {
-  scenarios.run(main, autostart: false, files: [("cedar.json", cedar)], scene)
+  scenarios.run(main, autostart: false, files: [("cedar.json", cedar_json)], scene)
 }
 
 fn screen(levy: HostProcess) -> Text {
@@ -367,7 +365,7 @@ test "if the folder can't be written, the worksheet is printed and no part of a 
     levy.type_text("]q")
     expect levy.wait_for_exit(10s) == 1
 
-    var sheet = worksheet_json.decode(cedar)
+    var sheet = cedar_county()
     _ = sheet.move_district(0, :later)
     expect levy.terminal_output().replace("\r", "").contains(worksheet_json.encode(sheet))
     expect all_files() == ["cedar.json"]
@@ -470,7 +468,7 @@ test "each w keeps just what it writes over from elsewhere, byte for byte" (find
       hers = worksheet_json.encode(sheet)
       match found {
         :any_bytes(contents) => write_file("county.json", contents)
-        :another_worksheet => write_file("county.json", cedar)
+        :another_worksheet => write_file("county.json", cedar_json)
         :own_version => write_file("county.json", hers)
         :missing => remove_file("county.json")
       }

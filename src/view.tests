@@ -1,4 +1,4 @@
-import ./clerks { Clerk, clear, delete, down, escape, home_key, left }
+import ./clerks { Clerk, clear, delete, down, escape, home_key, left, shows, up }
 import ./counties { cedar_county, county, county_with_park, small_county }
 
 test "the table shows each district's rate, its shortfall and the cause" {
@@ -69,8 +69,6 @@ test "each tab of an empty worksheet says what to do" {
   var clerk = Clerk(Worksheet.new())
   expect shows(clerk.press(each("1", "2", "3")), "Press a to add")
 }
-
-fn shows(screen: [Text], text: Str) -> Bool { screen.any(line => line.contains(text)) }
 
 test "a district, an area and a home can be added, and each is then selected" {
   var clerk = Clerk(small_county(16))
@@ -317,7 +315,7 @@ const key_choices = [
   " ",
   "\r",
   "\t",
-  "\x1b[A",
+  up,
   down,
   escape,
   clear,

@@ -1,6 +1,4 @@
-import ./counties { Sketch, named, small_county, with_sharing }
-
-const example: [u8] = embed "../examples/cedar-county.json"
+import ./counties { Sketch, cedar_json, named, small_county, with_sharing }
 
 test "a worksheet reads back as it was saved" (
   sketch: Sketch,
@@ -17,7 +15,7 @@ test "a worksheet reads back as it was saved" (
 }
 
 test "the example county can be read" {
-  sheet = decode(example)
+  sheet = decode(cedar_json)
   expect sheet.cap == 22.5 and sheet.districts_over(3) == [1, 5, 6] and sheet.homes[2].area == 3
 }
 
@@ -50,7 +48,7 @@ fn ranked_file(ranks: [Str]) -> Text {
 test "ranks are read from a file, and a district with none starts its own" {
   expect decode(ranked_file(["1", "1", "2", "3", "3"])).ranks() == [1, 1, 2, 3, 3]
   expect decode(ranked_file(["1", "1", "", ""])).ranks() == [1, 1, 2, 3]
-  expect decode(example).ranks() == [1, 2, 3, 4, 5, 6, 7]
+  expect decode(cedar_json).ranks() == [1, 2, 3, 4, 5, 6, 7]
 }
 
 test "ranks are saved once any is shared" {
@@ -74,7 +72,7 @@ test "a file with a rank that's out of order, or isn't a whole number, is refuse
 test "a protected rate is saved if there is one, and a file with an invalid one is refused" {
   var sheet = small_county(16)
   expect not encode(sheet).contains("protected")
-  expect decode(example).districts.all(district => not district.is_protected())
+  expect decode(cedar_json).districts.all(district => not district.is_protected())
 
   sheet.protect(1, 0.5009)
   expect decode(encode(sheet)) == sheet
@@ -88,7 +86,7 @@ test "a misspelled cap isn't taken for no cap" {
 }
 
 test "a damaged file is read or refused" (position: u16, byte: u8) {
-  var contents = copy example
+  var contents = copy cedar_json
   contents[Int(position) % contents.size] = byte
   _ = decode(contents) catch _ { return }
 }
