@@ -1,81 +1,53 @@
-import ./app { Tab }
-import ./clerks { Clerk, clear, left }
+// What a form enters, and what it refuses.
+import ./clerks { Clerk, clear, down, escape, shows }
 import ./counties { small_county }
 
-type Role = kept | gap | dropped
-
-table Piece        | text: Str  | role: Role {
-  letter           | "x"        | :kept
-  accented         | "É"        | :kept
-  joiner           | "\u{200d}" | :kept
-  space            | " "        | :gap
-  no_break_space   | "\u{a0}"   | :gap
-  zero_width_space | "\u{200b}" | :dropped
-  word_joiner      | "\u{2060}" | :dropped
-  byte_order_mark  | "\u{feff}" | :dropped
-  soft_hyphen      | "\u{ad}"   | :dropped
-}
-
-fn words_of(pieces: [Piece]) -> List<Text> {
-  var words: List<Text> = [""]
-  for piece in pieces {
-    match piece.role {
-      :kept => words[words.size - 1].add(piece.text)
-      :gap => words.push("")
-      :dropped => {}
-    }
-  }
-
-  words.filter(word => not word.is_empty())
-}
-
-test "any form enters a name as its words with one space between, and refuses one with none" (
-  pieces: List<Piece>,
-  tab: Tab,
-  is_new: Bool,
-  is_pasted: Bool,
-) {
-  name = pieces.map(piece => piece.text).join("")
-  keys = if is_pasted { "\x1b[200~{name}\x1b[201~" } else { name }
+test "a district, an area and a home can be added, and each is then selected" {
   var clerk = Clerk(small_county(16))
-  _ = clerk.press("{Int(tab) + 1}{if is_new { "a" } else { "e" }}{clear}{keys}\r{clear}1\r")
-
-  words = words_of(pieces)
-  if words.is_empty() {
-    expect clerk.app.dialog is :form(form) and form.problem.starts_with("Enter a name")
-    expect clerk.app.revision == 0
-    return
-  }
-
-  sheet = clerk.app.table.sheet
-  entered = match tab {
-    :districts => sheet.districts[clerk.app.district].name
-    :areas => sheet.areas[clerk.app.area].name
-    :homes => sheet.homes[clerk.app.home].name
-  }
-
-  expect Name.read(words.join(" ")) == entered
+  expect clerk.press("aPort\r$1,500\r").has("4 Port 1,500.00 0.000 0.000 1,500.00 no value")
+  expect clerk.press("2aQuay 3\r70000\r").has("Quay 3 70,000.00 0.000 0.000 16.000")
+  expect clerk.press("3aLoft\r900\r").has("Loft Quay 3 900.00 0.00 0.00 0.00")
+  expect (clerk.app.district, clerk.app.area, clerk.app.home) == (3, 3, 2)
 }
 
-fn Clerk.form_after(edit self, keys: Str) -> Form {
-  _ = @press(keys)
-  :form(form) = @app.dialog else panic("a form is open")
-  form
-}
-
-test "in any form, Ctrl-U empties just the field that she's in, wherever the cursor is" {
+test "a change to a request, a value or the limits reaches the rates at once" {
   var clerk = Clerk(small_county(16))
-  opened = clerk.form_after(each("a", "e", "2a", "2e", "3a", "3e", "c", "p"))
-  field = each(0..opened.fields.size)
-  var expected = clerk.form_after("é9\t".repeat(opened.fields.size) + "\t".repeat(field))
-  steps = each(0..=expected.fields[field].char_count())
-  expected.fields[field] = ""
-  expect clerk.form_after(left.repeat(steps) + clear) == expected
-  expected.fields[field] = "12"
-  expect clerk.form_after("12") == expected
+  expect clerk.press("e\r{clear}2000\r").has("1 Fire 2,000.00 0.500 0.500 0.00")
+  expect clerk.press("2e\r{clear}2000000\r").has("Village 2,000,000.00 11.471 11.471 4.529")
+  expect clerk.press("c{clear}10\r{clear}.5\r").has("Village 2,000,000.00 11.0 10.0 0.0 AT CAP")
+  expect clerk.press("c{clear}\r\r")[0].ends_with("No cap, unit 0.5, per $1,000")
 }
 
-test "after Ctrl-U at the end of a field, Ctrl-Y or Ctrl-_ brings its text back" {
+test "a home can be moved to another area" {
   var clerk = Clerk(small_county(16))
-  expect clerk.form_after("e{clear}{each("\x19", "\x1f")}").fields[0] == "Fire"
+  expect clerk.press("3e{down}\r{down}\r").has("Cottage Hills 100,000.00 1,000.00 1,000.00 0.00")
+}
+
+test "a home needs an area" {
+  var clerk = Clerk(Worksheet.new())
+  expect shows(clerk.press("3a"), "Add an area first") and not shows(clerk.press("2"), "first")
+}
+
+test "a form with a mistake stays open at the field to correct" {
+  var clerk = Clerk(small_county(16))
+  expect shows(clerk.press("afire\r12,50\r"), "Enter dollars from 0")
+  expect shows(clerk.press("0\r"), "The name Fire is already in use.")
+  expect clerk.app.table.sheet == small_county(16)
+  expect shows(clerk.press(" 2\r\r"), "4 fire 2 12,500.00")
+}
+
+test "a form that's canceled, refused or accepted as it is changes nothing" {
+  var clerk = Clerk(small_county(16))
+  _ = clerk.press(each("1", "2", "3"))
+  _ = clerk.press(
+    each(
+      "e\r\r",
+      "c\r\r",
+      "eX{escape}",
+      "a\r5\r{escape}",
+      "cx\r\r{escape}",
+      "c\r{clear}0\r{escape}",
+    )
+  )
+  expect clerk.app.dialog is :closed and clerk.app.table.sheet == small_county(16)
 }

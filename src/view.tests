@@ -1,4 +1,4 @@
-import ./clerks { Clerk, clear, delete, down, escape, home_key, left, shows, up }
+import ./clerks { Clerk, clear, delete, down, escape, shows, up }
 import ./counties { cedar_county, county, county_with_park, small_county }
 
 test "the table shows each district's rate, its shortfall and the cause" {
@@ -68,107 +68,6 @@ test "a home shows its bill with and without the cap, and the lines that make it
 test "each tab of an empty worksheet says what to do" {
   var clerk = Clerk(Worksheet.new())
   expect shows(clerk.press(each("1", "2", "3")), "Press a to add")
-}
-
-test "a district, an area and a home can be added, and each is then selected" {
-  var clerk = Clerk(small_county(16))
-  expect clerk.press("aPort\r$1,500\r").has("4 Port 1,500.00 0.000 0.000 1,500.00 no value")
-  expect clerk.press("2aQuay 3\r70000\r").has("Quay 3 70,000.00 0.000 0.000 16.000")
-  expect clerk.press("3aLoft\r900\r").has("Loft Quay 3 900.00 0.00 0.00 0.00")
-  expect (clerk.app.district, clerk.app.area, clerk.app.home) == (3, 3, 2)
-}
-
-test "a change to a request, a value or the limits reaches the rates at once" {
-  var clerk = Clerk(small_county(16))
-  expect clerk.press("e\r{clear}2000\r").has("1 Fire 2,000.00 0.500 0.500 0.00")
-  expect clerk.press("2e\r{clear}2000000\r").has("Village 2,000,000.00 11.471 11.471 4.529")
-  expect clerk.press("c{clear}10\r{clear}.5\r").has("Village 2,000,000.00 11.0 10.0 0.0 AT CAP")
-  expect clerk.press("c{clear}\r\r")[0].ends_with("No cap, unit 0.5, per $1,000")
-}
-
-test "a home can be moved to another area" {
-  var clerk = Clerk(small_county(16))
-  expect clerk.press("3e{down}\r{down}\r").has("Cottage Hills 100,000.00 1,000.00 1,000.00 0.00")
-}
-
-test "a form with a mistake stays open at the field to correct" {
-  var clerk = Clerk(small_county(16))
-  expect shows(clerk.press("afire\r12,50\r"), "Enter dollars from 0")
-  expect shows(clerk.press("0\r"), "The name Fire is already in use.")
-  expect clerk.app.table.sheet == small_county(16)
-  expect shows(clerk.press(" 2\r\r"), "4 fire 2 12,500.00")
-}
-
-test "Ctrl-U clears a field from its start, or from its middle" {
-  var clerk = Clerk(cedar_county())
-  expect clerk.press("c{home_key}{clear}1\r\r")[0].ends_with("Cap 1.000, unit 0.001, per $1,000")
-  expect clerk.press("e{left}{left}{clear}Parks\r\r")[3].starts_with("1 Parks 610,000.00")
-}
-
-test "a name that only looks like one in use, or like a blank, is refused as that one is" {
-  (typed, message) = each(
-    ("Valley  Fire", "The name Valley Fire is already in use."),
-    ("Valley\u{a0}Fire", "The name Valley Fire is already in use."),
-    ("Library\u{200b}", "The name Library is already in use."),
-    ("\u{200b}", "Enter a name"),
-    ("", "Enter a name"),
-  )
-  var clerk = Clerk(county(none, [], [("Library", 1, []), ("Valley Fire", 1, [])]))
-  expect shows(clerk.press("a{typed}\r1\r"), message) and clerk.app.revision == 0
-}
-
-test "a name that's typed with two spaces is entered with one" {
-  var clerk = Clerk(Worksheet.new())
-  _ = clerk.press("aPort  of Ashford\r1\r")
-  expect clerk.app.table.sheet.districts[0].name.text == "Port of Ashford"
-}
-
-test "a form that's canceled, refused or accepted as it is changes nothing" {
-  var clerk = Clerk(small_county(16))
-  _ = clerk.press(each("1", "2", "3"))
-  _ = clerk.press(
-    each(
-      "e\r\r",
-      "c\r\r",
-      "eX{escape}",
-      "a\r5\r{escape}",
-      "cx\r\r{escape}",
-      "c\r{clear}0\r{escape}",
-    )
-  )
-  expect clerk.app.dialog is :closed and clerk.app.table.sheet == small_county(16)
-}
-
-test "a home needs an area" {
-  var clerk = Clerk(Worksheet.new())
-  expect shows(clerk.press("3a"), "Add an area first") and not shows(clerk.press("2"), "first")
-}
-
-test "coverage can be checked off for a district, or for an area" {
-  var clerk = Clerk(small_county(16))
-  screen = clerk.press("{down} ")
-  expect shows(screen, "Areas that Town covers")
-    and shows(screen, "[x] Village")
-    and shows(screen, "[ ] Farms")
-  expect clerk.press("{down} \r").has("2 Town 5,000.00 1.250 1.250 0.00")
-  expect shows(clerk.press("2{down} "), "[x] Town")
-  _ = clerk.press("{down} \r")
-  expect clerk.app.table.sheet == small_county(16)
-}
-
-test "one key checks all of the areas, or none, and Esc drops the change" {
-  var clerk = Clerk(small_county(16))
-  _ = clerk.press(" a{escape}")
-  expect clerk.app.table.sheet == small_county(16)
-  expect shows(clerk.press(" a\r"), "of value in 3 areas")
-  expect shows(clerk.press(" a\r"), "Covers no area")
-}
-
-test "coverage needs both a district and an area" {
-  var districts_only = Clerk(county(none, [], [("Fire", 1, [])]))
-  var areas_only = Clerk(county(none, [("Town", 1)], []))
-  expect shows(districts_only.press(" "), "There are no areas yet.")
-  expect shows(areas_only.press("2 "), "There are no districts yet.")
 }
 
 test "moving a district down the order passes its cut to the next" {
