@@ -5,11 +5,11 @@ import ./counties { Sketch }
 import ./worksheet_json
 
 // It refers to areas by name, so it has no positions to renumber.
-data Model { cap: Cap?, unit: Unit, lists: [List<Entry>; 3] }
+pub data Model { cap: Cap?, unit: Unit, lists: [List<Entry>; 3] }
 
 // A row of any tab. A district has any number of areas, a home has one, and an area has none.
 // Only a district has a rank or a protected rate.
-data Entry {
+pub data Entry {
   name: Text,
   amount: Usd,
   areas: Set<Text> = Set(),
@@ -21,7 +21,7 @@ const districts = 0
 const areas = 1
 const homes = 2
 
-fn Model.of(sheet: Worksheet) -> Model {
+pub fn Model.of(sheet: Worksheet) -> Model {
   names = sheet.areas.map(area => area.name.text)
   ranks = sheet.ranks()
   Model {
@@ -46,16 +46,16 @@ fn Model.of(sheet: Worksheet) -> Model {
 }
 
 // There are few, so that they often clash.
-table TypedName | text: Str {
-  port          | "Port"
-  shouted       | "PORT"
-  area          | "area 1"
-  district      | "district 1"
-  shortcuts     | "quarry road"
+pub table TypedName | text: Str {
+  port              | "Port"
+  shouted           | "PORT"
+  area              | "area 1"
+  district          | "district 1"
+  shortcuts         | "quarry road"
 }
 
 // A row is counted round its list, so any number will do.
-type Change =
+pub type Change =
   | add(Tab, TypedName, Usd, area: u8)
   | amend(Tab, row: u8, TypedName, Usd, area: u8)
   | delete(Tab, row: u8)
@@ -69,7 +69,7 @@ type Step = change(Change) | undo | redo
 type Steps = List<Step> where it.size <= 12
 
 // Makes the change in the model, and returns the keys that ask the program for it.
-fn Model.make(edit self, change: Change) -> Text {
+pub fn Model.make(edit self, change: Change) -> Text {
   match change {
     :add(tab, name, amount, area) =>
       "{Int(tab) + 1}a" + @enter(Int(tab), none, name.text, amount, area)
@@ -224,54 +224,6 @@ test "each change, undo and redo does just what was asked, and the result can be
 
 test "a worksheet that starts empty follows the model too" (steps: Steps) {
   follow(Worksheet.new(), steps)
-}
-
-// A row of a tab's table to go to, and one of the list below it.
-data Visit { tab: Tab, row: u8, line: u8 }
-
-fn Clerk.go(edit self, visit: Visit) {
-  _ = @press("{select(visit.tab, visit.row % 8)}\t{down.repeat(visit.line % 8)}\t")
-}
-
-// The worksheet, and where she is in it.
-data Sight { sheet: Worksheet, tab: Tab, row: Size?, line: Size }
-
-fn Sight.of(app: App) -> Sight {
-  Sight { sheet: app.table.sheet, tab: app.tab, row: app.selected(), line: app.line }
-}
-
-type Outings = List<(Change, Visit)> where it.size <= 6
-
-test "undo selects what was selected before any change, and redo what was after it" (
-  sketch: Sketch,
-  outings: Outings,
-) {
-  var clerk = Clerk(sketch.worksheet()), made = List<(Sight, Sight, Visit)>()
-  for (change, visit) in outings {
-    var model = Model.of(clerk.app.table.sheet), keys = model.make(change)
-    last_key = keys.pop() else continue
-    _ = clerk.press(keys)
-    before = Sight.of(clerk.app)
-    _ = clerk.press("{last_key}")
-    after = Sight.of(clerk.app)
-    if after.sheet != before.sheet { made.push((before, after, visit)) }
-    clerk.go(visit)
-  }
-
-  // The second time, it's the redone changes that are undone.
-  for _ in 0..2 {
-    for (before, _, visit) in reverse made {
-      clerk.go(visit)
-      _ = clerk.press("u")
-      expect Sight.of(clerk.app) == before
-    }
-
-    for (_, after, visit) in made {
-      clerk.go(visit)
-      _ = clerk.press("r")
-      expect Sight.of(clerk.app) == after
-    }
-  }
 }
 
 test "any row's form or checklist opens with what it has, so accepting it changes nothing" (

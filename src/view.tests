@@ -1,4 +1,4 @@
-import ./clerks { Clerk, clear, delete, down, escape, shows, up }
+import ./clerks { Clerk, clear, delete, down, escape, shows }
 import ./counties { cedar_county, county, county_with_park, small_county }
 
 test "the table shows each district's rate, its shortfall and the cause" {
@@ -157,85 +157,6 @@ test "Space works from the list below an area, and once that's empty she's back 
   var clerk = Clerk(small_county(16))
   expect shows(clerk.press("2{down}{down}\t a\rd"), "Press Tab first")
   expect shows(clerk.press(" a\rd"), "Deleted Hills.")
-}
-
-test "undo goes to the tab where the change was made, and a new change ends redo" {
-  var clerk = Clerk(small_county(16))
-  expect shows(clerk.press("e\r\ru"), "There's nothing to undo.")
-  expect shows(clerk.press("3d1u"), "Bill for Cottage")
-  expect not shows(clerk.press("r"), "Cottage")
-  expect shows(clerk.press("u1dr"), "There's nothing to redo.")
-}
-
-test "after a move is undone, d deletes the district that was moved" {
-  var clerk = Clerk(cedar_county())
-  expect shows(clerk.press("]ud"), "Deleted Library.")
-}
-
-test "undo and redo select the district that was moved, wherever she has gone since" {
-  var clerk = Clerk(cedar_county())
-  undone = clerk.press("]u")
-  expect undone[3].starts_with("1 Library") and shows(undone, "╭ Library ─")
-  redone = clerk.press("{down.repeat(6)}3r")
-  expect redone[4].starts_with("2 Library") and shows(redone, "╭ Library ─")
-}
-
-test "undo selects the row that was deleted, or the one from before an addition" {
-  var clerk = Clerk(cedar_county())
-  expect shows(clerk.press("{down.repeat(6)}du"), "╭ County ─")
-  expect shows(clerk.press("3{down}{down}aLoft\r900\ru"), "Bill for Farmhouse")
-  expect shows(clerk.press("r"), "Bill for Loft")
-}
-
-test "undo reaches back a hundred changes" {
-  var clerk = Clerk(small_county(16))
-  _ = clerk.press("3d1{"][".repeat(50)}")
-  expect shows(clerk.press("u".repeat(100)), "Undone.")
-  expect shows(clerk.press("u"), "There's nothing to undo.")
-  expect clerk.app.table.sheet.homes.size == 1
-}
-
-// Some of these are whole entries, since single keys would seldom get through a form.
-const key_choices = [
-  "1",
-  "2",
-  "3",
-  "a",
-  "e",
-  "d",
-  "c",
-  "u",
-  "r",
-  "[",
-  "]",
-  "s",
-  "p",
-  "p\x151.5\r",
-  " ",
-  "\r",
-  "\t",
-  up,
-  down,
-  escape,
-  clear,
-  "aNew\r5000\r",
-  " a\r",
-  "c\x159\r\r",
-  "\x1b[F",
-]
-
-test "whatever keys are pressed, undo leads back to the start and redo to the end" (
-  choices: List<u8>,
-) {
-  var clerk = Clerk(small_county(16))
-  for choice in choices.first_items(30) { _ = clerk.press(key_choices[choice % key_choices.size]) }
-  _ = clerk.press(escape)
-  ending = clerk.app.table
-  steps = clerk.app.past.size
-  _ = clerk.press("u".repeat(steps))
-  expect clerk.app.table.sheet == small_county(16)
-  _ = clerk.press("r".repeat(steps))
-  expect clerk.app.table.sheet == ending.sheet
 }
 
 test "a screen of any size can be drawn" (columns: u8, rows: u8, choice: u8) {
