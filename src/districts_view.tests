@@ -1,9 +1,9 @@
-// Shared ranks and protected rates, as the clerk enters and reads them at 80 by 24.
+// The districts tab at 80 by 24: rates and their explanations, shared ranks and protected rates.
 import csv
 import random
-import ./clerks { Clerk, clear, down, escape, home_key, select }
+import ./clerks { Clerk, clear, down, escape, home_key, select, shows }
 import ./amounts { Mills }
-import ./counties { cedar_county, county }
+import ./counties { cedar_county, county, county_with_park, small_county }
 import ./rates_csv
 
 fn protect(row: Int, rate: Str) -> Text { "{select(:districts, row)}p{clear}{rate}\r" }
@@ -19,6 +19,73 @@ fn Clerk.exported(self, title: Str) -> List<Text> {
 }
 
 fn Clerk.rates(self) -> Text { @exported("Rate per $1000").join(" ") }
+
+// Returns the rows that are said to be below their protected rates, if the screen and export agree.
+fn Clerk.said_to_be_below(edit self) -> List<Int> {
+  var rows = List<Int>()
+  for row, note in @exported("Note") {
+    is_below = note.contains("below its protected rate")
+    expect @read(select(:districts, row)).contains("below its protected rate") == is_below
+    if is_below { rows.push(row) }
+  }
+
+  rows
+}
+
+// Returns the words of the selected district's explanation.
+fn explanation_on(screen: [Text]) -> Text {
+  top = screen.find_last_where(line => line.starts_with("╭")) else panic("there's a panel")
+  screen[top + 1..].split_where(line => line.starts_with("╰"))[0].join(" ").trim()
+}
+
+test "the table shows each district's rate, its shortfall and the cause" {
+  var clerk = Clerk(small_county(16))
+  screen = clerk.press("")
+  expect screen[0].ends_with("Cap 16.000, unit 0.001, per $1,000")
+  expect screen[2..6] == [
+    "# District Request Needed Rate Shortfall Cause",
+    "1 Fire 8,000.00 2.000 1.000 4,000.00 CAP",
+    "2 Town 5,000.00 5.000 5.000 0.00",
+    "3 School 60,000.00 10.000 10.000 0.00",
+  ]
+  expect screen.has("In all, they raise $69,000.00 and are short $4,000.00.")
+}
+
+test "a cut is explained by the area that forced it, and the others that it reaches" {
+  var clerk = Clerk(small_county(16))
+  screen = clerk.press("")
+  expect screen.has("Raises $4,000.00 on $4,000,000.00 of value in 2 areas.")
+  expect screen.has("Loses $4,000.00 to the cap, and $0.00 to rounding.")
+  expect screen.has("Cut by 1.000 to keep Village within the cap. The cut also reaches Farms.")
+  expect clerk.press(down).has("Loses nothing to the cap, and $0.00 to rounding.")
+}
+
+test "a cut that's forced by an area with no taxable value says so" {
+  var clerk = Clerk(county_with_park(0))
+  screen = clerk.press("")
+  expect screen[3..5]
+    == ["1 Fire 800,000.00 8.000 0.000 800,000.00 CAP", "2 School 1,000,000.00 10.000 10.000 0.00"]
+  expect shows(screen, "Cut by 8.000 to keep Park within the cap. That area has no taxable value.")
+
+  clerk = Clerk(county_with_park(1))
+  expect clerk.press("").has("Cut by 7.998 to keep Park within the cap. The cut also reaches East.")
+}
+
+test "a shortfall that isn't the cap's doing has its own cause" {
+  var clerk = Clerk(county(none, [("Town", 3_000_000)], [("Fire", 10_000, [0]), ("Port", 75, [])]))
+  screen = clerk.press("")
+  expect screen.has("1 Fire 10,000.00 3.333 3.333 1.00 rounding")
+  expect screen.has("2 Port 75.00 0.000 0.000 75.00 no value")
+}
+
+test "moving a district down the order passes its cut to the next" {
+  var clerk = Clerk(small_county(16))
+  expect clerk.press("[]")[3..5]
+    == ["1 Town 5,000.00 5.000 4.000 1,000.00 CAP", "2 Fire 8,000.00 2.000 2.000 0.00"]
+  expect clerk.press("]]]").has("3 Fire 8,000.00 2.000 2.000 0.00")
+  _ = clerk.press("[[")
+  expect clerk.app.table.sheet == small_county(16)
+}
 
 test "s shares the example's cut between the Library and Valley Fire, and then splits them again" {
   var clerk = Clerk(cedar_county())
@@ -104,14 +171,6 @@ test "the form refuses a protected rate that's out of range or has too many plac
   expect clerk.app.table.sheet.districts[0].protected_rate == 1000
 }
 
-test "the key help shows s, p and r" {
-  var clerk = Clerk(cedar_county())
-  expect clerk.press("")[22..] == [
-    "a add e edit d delete space areas [ trim sooner ] trim later s share rank",
-    "p protect c cap & unit u undo r redo q quit",
-  ]
-}
-
 test "a protected rate is marked, explained and exported as it was entered" {
   var clerk = Clerk(cedar_county())
   screen = clerk.press(protect(0, "0.5009"))
@@ -129,18 +188,6 @@ test "a district with nothing to tax is still said to be protected" {
   expect clerk.press(protect(each(0, 1), "2")).has("Protected at 2.000.")
 }
 
-// Returns the rows that are said to be below their protected rates, if the screen and export agree.
-fn Clerk.said_to_be_below(edit self) -> List<Int> {
-  var rows = List<Int>()
-  for row, note in @exported("Note") {
-    is_below = note.contains("below its protected rate")
-    expect @read(select(:districts, row)).contains("below its protected rate") == is_below
-    if is_below { rows.push(row) }
-  }
-
-  rows
-}
-
 test "a rate that's below its protected part is said to be" {
   var clerk =
     Clerk(county(10, [("Town", 100_000_000)], [("Fire", 800_000, [0]), ("School", 900_000, [0])]))
@@ -150,12 +197,6 @@ test "a rate that's below its protected part is said to be" {
   expect clerk.rates() == "4.615 5.385" and clerk.said_to_be_below() == [0, 1]
   _ = clerk.press("c{clear}\r\r")
   expect clerk.rates() == "8.000 9.000" and clerk.said_to_be_below() == []
-}
-
-// Returns the words of the selected district's explanation.
-fn explanation_on(screen: [Text]) -> Text {
-  top = screen.find_last_where(line => line.starts_with("╭")) else panic("there's a panel")
-  screen[top + 1..].split_where(line => line.starts_with("╰"))[0].join(" ").trim()
 }
 
 test "the example's explanations fit whole, however it's ranked and protected" (seed: u64) {

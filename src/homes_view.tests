@@ -1,7 +1,7 @@
-// A bill's installments, as the clerk reads them at 80 by 24.
+// The sample homes, their bills and their installments, as the clerk reads them at 80 by 24.
 import ./amounts { Usd }
 import ./clerks { Clerk, clear, down }
-import ./counties { cedar_county, county, named }
+import ./counties { cedar_county, county, named, small_county }
 
 const heading = "District Needed Rate Tax 1st half 2nd half"
 
@@ -28,6 +28,18 @@ fn clerk_with_home(value: Usd) -> Clerk {
     county(none, [("Town", 100_000_000)], [("Fire", 200_000, [0]), ("School", 900_000, [0])])
   sheet.put_home(none, Home { name: named("House"), value, area: 0 })
   Clerk(sheet)
+}
+
+test "a home shows its bill with and without the cap, and the lines that make it up" {
+  var clerk = Clerk(small_county(16))
+  screen = clerk.press("3{down}")
+  expect screen[3..5] == [
+    "Cottage Village 100,000.00 1,700.00 1,600.00 100.00",
+    "Farmhouse Farms 250,000.00 3,000.00 2,750.00 250.00",
+  ]
+  expect screen.has("Fire 2.000 1.000 250.00 125.00 125.00")
+  expect screen.has("School 10.000 10.000 2,500.00 1,250.00 1,250.00")
+  expect screen.has("Total $2,750.00 1st half $1,375.00 2nd half $1,375.00")
 }
 
 test "each of the example's bills fits whole, with its installments" {
