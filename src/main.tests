@@ -1,40 +1,14 @@
 // These tests run the real main on a simulated machine.
-import file_details
 import unix
-import extra/tui
 import server/scenarios {
-  HostProcess, becomes_true, holds, main_host, read_file, read_file_bytes, remove_file, run_command,
-  set_disk_fault, wait, start_command, write_file,
+  HostProcess, becomes_true, holds, read_file, read_file_bytes, remove_file, run_command,
+  set_disk_fault, wait, write_file,
 }
 import ./counties { cedar_county, cedar_json, named, small_county }
-
-// Runs a scene on a machine that has the small county in county.json.
-fn with_county(scene: fn()) {
-  saved = worksheet_json.encode(small_county(16)) catch _ { panic("the small county is valid") }
-  scenarios.run(main, autostart: false, files: [("county.json", saved.bytes)], scene)
-}
-
-// The same, with the example in cedar.json.
-fn with_cedar(scene: fn()) {
-  scenarios.run(main, autostart: false, files: [("cedar.json", cedar_json)], scene)
-}
-
-fn screen(levy: HostProcess) -> Text {
-  var pane = tui.Pane.new(80, 24, 0)
-  _ = pane.push(levy.terminal_output().bytes)
-  pane.frame(0).text()
-}
-
-// Types the keys, and waits for the screen to show the text.
-fn press(levy: HostProcess, keys: Str, expected: Str) {
-  levy.type_text(keys)
-  expect becomes_true(5s, () => screen(levy).contains(expected))
-}
-
-fn open(arguments: Str) -> HostProcess {
-  levy = start_command(arguments, has_terminal: true)
-  press(levy, "", "per $1,000")
-  levy
+import ./windows {
+  all_files, change_in_conflict, copies_kept, districts_in, link, open, open_in_conflict,
+  open_several_in_conflict, press, printed, saved_without_fire, screen, screen_words, set_mode,
+  their_notes, wait_until_saved, with_cedar, with_county,
 }
 
 test "q quits, and Ctrl-C isn't a success" with scenarios {
@@ -62,15 +36,6 @@ test "a file that isn't a worksheet is left alone" with scenarios {
     expect outcome.exit_code == 1 and outcome.stderr.contains("isn't a valid worksheet")
     expect read_file("list.txt") == "milk"
   })
-}
-
-// Returns the names of the districts that a file has.
-fn districts_in(path: Str) -> List<Text> {
-  sheet = worksheet_json.decode(read_file(path) else return []) catch _ {
-    panic("the file is damaged")
-  }
-
-  sheet.districts.map(district => district.name.text)
 }
 
 test "a new file is created by the first change, and opens as it was left" with scenarios {
@@ -128,7 +93,7 @@ test "a full disk is shown until the save goes through" with scenarios {
     expect screen(levy).contains("Press q to quit")
     expect districts_in("county.json") == ["Fire", "Town", "School"]
     set_disk_fault(:ok)
-    expect becomes_true(5s, () => not screen(levy).contains("NOT SAVED"))
+    wait_until_saved(levy)
     expect districts_in("county.json") == ["Town", "School"]
   })
 }
@@ -139,9 +104,7 @@ test "quitting with a full disk prints the whole worksheet, and leaves the file"
     set_disk_fault(:full)
     levy.type_text("dq")
     expect levy.wait_for_exit(10s) == 1
-    var sheet = small_county(16)
-    sheet.remove_district(0)
-    expect levy.terminal_output().replace("\r", "").contains(worksheet_json.encode(sheet))
+    expect printed(levy).contains(saved_without_fire())
     expect districts_in("county.json") == ["Fire", "Town", "School"]
   })
 }
@@ -200,61 +163,39 @@ test "of two runs that change a file at once, one saves and the other says that 
 test "a file that was changed elsewhere is written over only at w" with scenarios {
   with_county(() => {
     levy = open("county.json")
-    write_file("county.json", "someone's notes")
-    press(levy, "wd", "Press w to write over it")
+    write_file("county.json", their_notes)
+    change_in_conflict(levy, "wd")
     expect screen(levy).contains("keep this version in a copy")
     press(levy, "aWwwow", "Wwwow")  // A w that's typed in a form is only a letter.
     levy.type_text("\x1b")
     wait(10s)
-    expect read_file("county.json") == "someone's notes"
+    expect read_file("county.json") == their_notes
     levy.type_text("w")
-    expect becomes_true(5s, () => not screen(levy).contains("NOT SAVED"))
+    wait_until_saved(levy)
     expect districts_in("county.json") == ["Town", "School"]
   })
 }
 
-test "quitting keeps a copy if another run has written over its saved changes" with scenarios {
-  with_county(() => {
-    (first, second) = (open("county.json"), open("county.json"))
-    first.type_text("aPort\r1\r")
-    expect becomes_true(2s, () => districts_in("county.json").has("Port"))
-    press(second, "aPark\r1\r", "Press w to write over it")
-    second.type_text("wq")
-    expect second.wait_for_exit(5s) == 0
-    first.type_text("q")
-    expect first.wait_for_exit(5s) == 1
-    expect districts_in("county.json.unsaved-2") == ["Fire", "Town", "School", "Port"]
-    expect read_file("county.json.unsaved-1") == read_file("county.json.unsaved-2")
-    expect districts_in("county.json") == ["Fire", "Town", "School", "Park"]
-  })
-}
-
-test "closing the terminal keeps a copy of changes that another run has written over"
+test "quitting or closing the terminal keeps a copy of changes that another run has written over"
     with scenarios {
+  how = each(Stop.q, Stop.hangup)
   with_cedar(() => {
+    original = districts_in("cedar.json")
     (first, second) = (open("cedar.json"), open("cedar.json"))
     first.type_text("aPort\r50,000\r")
     expect becomes_true(2s, () => districts_in("cedar.json").has("Port"))
-    press(second, "]", "Press w to write over it")
+    change_in_conflict(second, "]aPark\r1\r")
     second.type_text("wq")
     expect second.wait_for_exit(5s) == 0
-    first.signal(:hup)
-    expect first.wait_for_exit(5s) == 129
+    stop(first, how)
+    expect first.wait_for_exit(5s) == how.unsaved_code
 
     saved = districts_in("cedar.json")
-    expect saved[0] == "Valley Fire" and not saved.has("Port")
-    kept = districts_in("cedar.json.unsaved-2")
-    expect kept.size == 8 and kept[0] == "Library" and kept[7] == "Port"
+    expect saved[..2] == ["Valley Fire", "Library"] and saved[2..] == original[2..] + ["Park"]
+    expect districts_in("cedar.json.unsaved-2") == original + ["Port"]
+    expect read_file("cedar.json.unsaved-1") == read_file("cedar.json.unsaved-2")
     expect screen(open("cedar.json.unsaved-2")).contains("8 Port")
     expect screen(open("cedar.json")).contains("The latest is\ncedar.json.unsaved-2")
-  })
-}
-
-fn all_files() -> List<Text> { main_host().edit_disk(disk => disk.files.keys().sorted()) }
-
-fn set_mode(path: Path, mode: Int) {
-  main_host().edit_disk(disk => with Fs, Disk, FileInfo, FileControl = edit disk {
-    file_details.chmod(path, mode) catch _ { panic("it's there") }
   })
 }
 
@@ -265,10 +206,10 @@ test "w keeps the work of a window that has closed" with scenarios {
     expect first.wait_for_exit(5s) == 0 and districts_in("cedar.json").has("Port")
     theirs = read_file("cedar.json")
 
-    press(second, "]", "NOT SAVED")
+    change_in_conflict(second, "]")
     warning = screen(second)
     second.type_text("w")
-    expect becomes_true(5s, () => not screen(second).contains("NOT SAVED"))
+    wait_until_saved(second)
     saved = districts_in("cedar.json")
     expect saved[0] == "Valley Fire" and not saved.has("Port")
     expect read_file("cedar.json.unsaved-1") == theirs
@@ -290,12 +231,12 @@ test "if w can't keep a copy, it says why, and leaves the file until the next w"
     write_file("cedar.json.unsaved-2", "an earlier copy")
     levy = open("cedar.json")
     write_file("cedar.json", "not a worksheet")
-    press(levy, "]", "NOT SAVED")
+    change_in_conflict(levy, "]")
     if is_disk_full { set_disk_fault(:full) } else { set_mode(".", 0o555) }
     wait(pause)
     levy.type_text("w")
     wait(pause)
-    warning = screen(levy).words().list().join(" ")
+    warning = screen_words(levy)
     expect warning.contains("NOT SAVED") and warning.contains("Press w to try again")
     expect warning.contains(if is_disk_full { "full" } else { "denied" })
 
@@ -303,7 +244,7 @@ test "if w can't keep a copy, it says why, and leaves the file until the next w"
     wait(pause)
     expect read_file("cedar.json") == "not a worksheet" and all_files().size == 2
     levy.type_text("w")
-    expect becomes_true(5s, () => not screen(levy).contains("NOT SAVED"))
+    wait_until_saved(levy)
     expect read_file("cedar.json.unsaved-3") == "not a worksheet"
     expect districts_in("cedar.json")[0] == "Valley Fire"
     expect read_file("cedar.json.unsaved-2") == "an earlier copy"
@@ -315,7 +256,7 @@ test "a shared rank and a protected rate are there when the file is opened again
     first = open("cedar.json")
     first.type_text("\x1b[Bs\x1b[Ap0.5\re\x15Reading Room\r\rq")
     expect first.wait_for_exit(5s) == 0
-    shown = screen(open("cedar.json")).words().list().join(" ")
+    shown = screen_words(open("cedar.json"))
     expect shown.contains("1 Reading Room 610,000.00 0.652 0.570 P")
     expect shown.contains("1 Valley Fire 835,000.00 1.904 0.876")
   })
@@ -332,7 +273,7 @@ test "the closing message names the copy, which comes after those that are there
     levy.type_text("q")
     expect levy.wait_for_exit(5s) == 1
 
-    output = levy.terminal_output()
+    output = printed(levy)
     expect output.contains("cedar.json.unsaved-3") and not output.contains(`"districts"`)
     expect districts_in("cedar.json.unsaved-3")[0] == "Valley Fire"
     expect holds(read_file("cedar.json.unsaved-3"), `"cap": 22.500000`)
@@ -348,7 +289,7 @@ test "a copy is named even if the worksheet is gone, or can't be opened" with sc
   with_county(() => {
     expect not screen(open("county.json")).contains("saved")
     write_file("county.json.unsaved-1", "hers")
-    write_file("county.json", "someone's notes")
+    write_file("county.json", their_notes)
     outcome = run_command("county.json")
     expect outcome.exit_code == 1 and outcome.stderr.contains("isn't a valid worksheet")
     expect outcome.stderr.contains("county.json.unsaved-1")
@@ -367,7 +308,7 @@ test "if the folder can't be written, the worksheet is printed and no part of a 
 
     var sheet = cedar_county()
     _ = sheet.move_district(0, :later)
-    expect levy.terminal_output().replace("\r", "").contains(worksheet_json.encode(sheet))
+    expect printed(levy).contains(worksheet_json.encode(sheet))
     expect all_files() == ["cedar.json"]
   })
 }
@@ -386,9 +327,7 @@ test "there's no copy if the last change can be saved, or if nothing was changed
 test "windows that end at once each keep a copy of their own" with scenarios {
   with_county(() => {
     names = ["Port", "Park", "Pier"]
-    runs = names.map(_ => open("county.json"))
-    write_file("county.json", "someone's notes")
-    for at, levy in runs { press(levy, "a{names[at]}\r1\r", "changed elsewhere") }
+    runs = open_several_in_conflict(names)
     simulate(only: [], () => {
       for levy in runs { levy.type_text("q") }
       for levy in runs { expect levy.wait_for_exit(1m) == 1 }
@@ -396,43 +335,37 @@ test "windows that end at once each keep a copy of their own" with scenarios {
 
     for number in 1..=3 {
       name = "county.json.unsaved-{number}"
-      teller = runs.find_where(levy => levy.terminal_output().contains(name))
+      teller = runs.find_where(levy => printed(levy).contains(name))
       expect teller is some(at) and districts_in(name) == ["Fire", "Town", "School", names[at]]
     }
 
-    expect all_files().size == 4 and read_file("county.json") == "someone's notes"
+    expect all_files().size == 4 and read_file("county.json") == their_notes
   })
 }
 
 test "whichever step of keeping a copy fails, her version is whole in it or is printed"
     with scenarios {
   with_county(() => {
-    levy = open("county.json")
-    write_file("county.json", "someone's notes")
+    levy = open_in_conflict()
     write_file("county.json.unsaved-1", "an earlier copy")
-    press(levy, "d", "NOT SAVED")
     simulate(only: [:error, :slow], () => {
       levy.type_text("q")
       expect levy.wait_for_exit(10m) == 1
     })
 
-    var sheet = small_county(16)
-    sheet.remove_district(0)
-    hers = worksheet_json.encode(sheet)
-    output = levy.terminal_output().replace("\r", "")
+    hers = saved_without_fire()
+    output = printed(levy)
     kept = read_file("county.json.unsaved-2")
     expect kept is none or kept == hers
     expect output.contains(hers) or (kept == hers and output.contains("county.json.unsaved-2"))
-    expect read_file("county.json") == "someone's notes"
+    expect read_file("county.json") == their_notes
     expect read_file("county.json.unsaved-1") == "an earlier copy"
   })
 }
 
 test "a second Ctrl-C doesn't stop the copy from being kept" with scenarios {
   with_county(() => {
-    levy = open("county.json")
-    write_file("county.json", "someone's notes")
-    press(levy, "d", "NOT SAVED")
+    levy = open_in_conflict()
     set_disk_fault(:slow(1s))
     levy.type_text("\x03")
     wait(300ms)
@@ -440,16 +373,6 @@ test "a second Ctrl-C doesn't stop the copy from being kept" with scenarios {
     expect levy.wait_for_exit(1m) is not none
     expect districts_in("county.json.unsaved-1") == ["Town", "School"]
   })
-}
-
-// Returns what the copies of county.json hold, in order.
-fn copies_kept() -> List<List<u8>> {
-  var found = List<List<u8>>()
-  while read_file_bytes("county.json.unsaved-{found.size + 1}") is some(contents) {
-    found.push(contents)
-  }
-
-  found
 }
 
 // What has become of the file between the warning and the w.
@@ -462,8 +385,8 @@ test "each w keeps just what it writes over from elsewhere, byte for byte" (find
     levy = open("county.json")
     var sheet = small_county(16), expected = List<List<u8>>()
     for at, found in finds {
-      write_file("county.json", "someone's notes")
-      press(levy, "aPort {at}\r1\r", "Press w")
+      write_file("county.json", their_notes)
+      change_in_conflict(levy, "aPort {at}\r1\r")
       sheet.put_district(none, named("Port {at}"), 1)
       hers = worksheet_json.encode(sheet)
       match found {
@@ -476,7 +399,7 @@ test "each w keeps just what it writes over from elsewhere, byte for byte" (find
       theirs = if found is :own_version { none } else { read_file_bytes("county.json") }
       if theirs is some(contents) { expected.push(contents) }
       levy.type_text("w")
-      expect becomes_true(5s, () => not screen(levy).contains("NOT SAVED"))
+      wait_until_saved(levy)
       expect read_file("county.json") == hers and copies_kept() == expected
       expect screen(levy).contains("county.json.unsaved-{expected.size}") == (theirs is not none)
     }
@@ -493,7 +416,7 @@ test "whatever fails during a w, what was in the file is still there or is whole
     first.type_text("aPort\r1\rq")
     expect first.wait_for_exit(5s) == 0
     theirs = read_file_bytes("county.json") else panic("it was saved")
-    press(second, "d", "Press w")
+    change_in_conflict(second, "d")
     simulate(() => {
       second.type_text("w")
       wait(1s)
@@ -502,9 +425,7 @@ test "whatever fails during a w, what was in the file is still there or is whole
     scenarios.power_loss()
 
     // A run that's ended by a signal keeps its own version too.
-    var sheet = small_county(16)
-    sheet.remove_district(0)
-    kept = copies_kept().filter(contents => contents != worksheet_json.encode(sheet).bytes)
+    kept = copies_kept().filter(contents => contents != saved_without_fire().bytes)
     expect kept == [theirs] or (kept.is_empty() and read_file_bytes("county.json") == theirs)
   })
 }
@@ -512,9 +433,7 @@ test "whatever fails during a w, what was in the file is still there or is whole
 test "windows that press w at once lose nothing that any of them has saved" with scenarios {
   with_county(() => {
     names = ["Port", "Park", "Pier"]
-    runs = names.map(_ => open("county.json"))
-    write_file("county.json", "someone's notes")
-    for at, levy in runs { press(levy, "a{names[at]}\r1\r", "Press w") }
+    runs = open_several_in_conflict(names)
     simulate(only: [], () => {
       for _ in runs {
         for levy in runs { levy.type_text("w") }
@@ -523,7 +442,7 @@ test "windows that press w at once lose nothing that any of them has saved" with
     })
 
     kept = copies_kept()
-    expect kept.has(copy "someone's notes".bytes)
+    expect kept.has(copy their_notes.bytes)
     for name in names {
       expect districts_in("county.json").has(name) or kept.any(contents => contents.contains(name))
     }
@@ -532,9 +451,7 @@ test "windows that press w at once lose nothing that any of them has saved" with
 
 test "w doesn't write over what arrives while it's keeping a copy" with scenarios {
   with_county(() => {
-    levy = open("county.json")
-    write_file("county.json", "someone's notes")
-    press(levy, "d", "Press w")
+    levy = open_in_conflict()
     set_disk_fault(:slow(1s))
     levy.type_text("w")
     expect becomes_true(1m, () => copies_kept().size == 1)
@@ -592,7 +509,7 @@ test "however a run ends, her changes are in the file, or else in a copy, or els
           levy.type_text("w")
           wait(1s)  // Or it could be read after the next event, and rightly write over that.
         }
-        :replace_file => write_file("county.json", "someone's notes")
+        :replace_file => write_file("county.json", their_notes)
         :restore_file => write_file("county.json", original)
         :remove_file => remove_file("county.json")
       }
@@ -612,13 +529,13 @@ test "however a run ends, her changes are in the file, or else in a copy, or els
     after = read_file("county.json")
     kept = read_file(next_copy)
     hers = worksheet_json.encode(sheet)
-    output = levy.terminal_output().replace("\r", "")
+    output = printed(levy)
     is_printed = output.contains(hers)
 
     expect exit_code
       == if is_printed or kept is not none { how.unsaved_code } else { how.saved_code }
     expect output.contains(next_copy) == (kept is not none)
-    if has_foreign_file { expect after == "someone's notes" }
+    if has_foreign_file { expect after == their_notes }
     if not events.has(:add_district) {
       expect after == before and kept is none and not is_printed
     } else if is_printed {
@@ -639,11 +556,7 @@ test "no signal stops a run that's ending from keeping her changes" with scenari
   with_county(() => {
     levy = open("county.json")
     press(levy, "d", "Deleted Fire")
-    if is_replaced {
-      write_file("county.json", "someone's notes")
-    } else {
-      remove_file("county.json")
-    }
+    if is_replaced { write_file("county.json", their_notes) } else { remove_file("county.json") }
 
     set_disk_fault(:slow(1s))
     stop(levy, how)
@@ -653,7 +566,7 @@ test "no signal stops a run that's ending from keeping her changes" with scenari
 
     name = if is_replaced { "county.json.unsaved-1" } else { "county.json" }
     expect districts_in(name) == ["Town", "School"]
-    expect levy.terminal_output().contains("county.json.unsaved-1") == is_replaced
+    expect printed(levy).contains("county.json.unsaved-1") == is_replaced
     expect exit_code == if is_replaced { how.unsaved_code } else { how.saved_code }
   })
 }
@@ -686,12 +599,6 @@ test "an export doesn't take the place of a worksheet that isn't saved yet" with
     levy.type_text("aPort\r75\rxq")
     expect levy.wait_for_exit(5s) == 0
     expect districts_in("new.json") == ["Port"]
-  })
-}
-
-fn link(name: Path, target: Path) {
-  main_host().edit_disk(disk => with Fs, Disk, FileInfo, FileControl = edit disk {
-    file_details.make_symlink(target, name) catch _ { panic("the name is free") }
   })
 }
 
