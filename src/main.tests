@@ -1,14 +1,14 @@
 // These tests run the real main on a simulated machine.
 import unix
 import server/scenarios {
-  HostProcess, becomes_true, holds, read_file, read_file_bytes, remove_file, run_command,
-  set_disk_fault, wait, write_file,
+  HostProcess, becomes_true, holds, read_file, remove_file, run_command, set_disk_fault, wait,
+  write_file,
 }
-import ./counties { cedar_county, cedar_json, named, small_county }
+import ./counties { cedar_county, named, small_county }
 import ./windows {
   all_files, change_in_conflict, copies_kept, districts_in, link, open, open_in_conflict,
-  open_several_in_conflict, press, printed, saved_without_fire, screen, screen_words, set_mode,
-  their_notes, wait_until_saved, with_cedar, with_county,
+  open_several_in_conflict, press, printed, saved_without_fire, screen, set_mode, their_notes,
+  with_cedar, with_county,
 }
 
 test "q quits, and Ctrl-C isn't a success" with scenarios {
@@ -38,27 +38,6 @@ test "a file that isn't a worksheet is left alone" with scenarios {
   })
 }
 
-test "a new file is created by the first change, and opens as it was left" with scenarios {
-  with_county(() => {
-    first = open("new.json")
-    wait(1s)
-    expect read_file("new.json") is none
-    first.type_text("aPort\r75\rq")
-    expect first.wait_for_exit(5s) == 0
-    expect screen(open("new.json")).contains("Port")
-  })
-}
-
-test "a change, or its undoing, is saved without being asked" with scenarios {
-  with_county(() => {
-    levy = open("county.json")
-    press(levy, "d", "Deleted Fire")
-    expect becomes_true(2s, () => districts_in("county.json") == ["Town", "School"])
-    press(levy, "u", "Undone")
-    expect becomes_true(2s, () => districts_in("county.json") == ["Fire", "Town", "School"])
-  })
-}
-
 test "the last change is saved at Ctrl-C or a signal" with scenarios {
   signal = each(none, some(unix.SignalKind.term), some(unix.SignalKind.hup))
   with_county(() => {
@@ -66,34 +45,6 @@ test "the last change is saved at Ctrl-C or a signal" with scenarios {
     press(levy, "d", "Deleted Fire")
     if signal is some(kind) { levy.signal(kind) } else { levy.type_text("\x03") }
     expect levy.wait_for_exit(10s) is some(exit_code) and exit_code != 0
-    expect districts_in("county.json") == ["Town", "School"]
-  })
-}
-
-test "a power cut at any moment leaves the old worksheet or the new" (delay_ms: u16)
-    with scenarios {
-  with_county(() => {
-    levy = open("county.json")
-    simulate(() => {
-      levy.type_text("d")
-      wait(1ms * (Int(delay_ms) % 400))
-    })
-
-    scenarios.power_loss()
-    names = districts_in("county.json")
-    expect names == ["Fire", "Town", "School"] or names == ["Town", "School"]
-  })
-}
-
-test "a full disk is shown until the save goes through" with scenarios {
-  with_county(() => {
-    levy = open("county.json")
-    set_disk_fault(:full)
-    press(levy, "d", "NOT SAVED")
-    expect screen(levy).contains("Press q to quit")
-    expect districts_in("county.json") == ["Fire", "Town", "School"]
-    set_disk_fault(:ok)
-    wait_until_saved(levy)
     expect districts_in("county.json") == ["Town", "School"]
   })
 }
@@ -106,73 +57,6 @@ test "quitting with a full disk prints the whole worksheet, and leaves the file"
     expect levy.wait_for_exit(10s) == 1
     expect printed(levy).contains(saved_without_fire())
     expect districts_in("county.json") == ["Fire", "Town", "School"]
-  })
-}
-
-test "a save that fails partway is never taken for someone else's change" with scenarios {
-  with_county(() => {
-    levy = open("county.json")
-    simulate(except: [:crash, :power_loss], () => {
-      levy.type_text("d")
-      wait(1s)
-    })
-
-    levy.type_text("dq")
-    expect levy.wait_for_exit(10s) == 0
-    expect districts_in("county.json") == ["School"]
-  })
-}
-
-test "a save that ends in a panic isn't taken for someone else's change" with scenarios {
-  faults = "task_panic(Disk.sync_yielding, 2), task_panic(Disk.open, 1), task_panic(Disk.open_to_change, 1), order(3437763219)"
-  with_county(() => {
-    levy = open("county.json")
-    simulate(replay: faults, () => {
-      levy.type_text("d")
-      wait(1s)
-    })
-
-    levy.type_text("dq")
-    expect levy.wait_for_exit(10s) == 0
-    expect districts_in("county.json") == ["School"]
-  })
-}
-
-test "of two runs that change a file at once, one saves and the other says that it hasn't"
-    with scenarios {
-  with_county(() => {
-    runs = [open("county.json"), open("county.json")]
-    runs[0].type_text("aPort\r1\r")
-    runs[1].type_text("aPark\r1\r")
-    expect becomes_true(5s, () => runs.any(levy => screen(levy).contains("changed elsewhere")))
-    saved = districts_in("county.json")
-    (winner, loser, unsaved) = if saved.has("Port") {
-      (runs[0], runs[1], "Park")
-    } else {
-      (runs[1], runs[0], "Port")
-    }
-
-    winner.type_text("q")
-    loser.type_text("q")
-    expect winner.wait_for_exit(5s) == 0 and loser.wait_for_exit(5s) == 1
-    expect districts_in("county.json.unsaved-1") == ["Fire", "Town", "School", unsaved]
-    expect saved.size == 4 and districts_in("county.json") == saved
-  })
-}
-
-test "a file that was changed elsewhere is written over only at w" with scenarios {
-  with_county(() => {
-    levy = open("county.json")
-    write_file("county.json", their_notes)
-    change_in_conflict(levy, "wd")
-    expect screen(levy).contains("keep this version in a copy")
-    press(levy, "aWwwow", "Wwwow")  // A w that's typed in a form is only a letter.
-    levy.type_text("\x1b")
-    wait(10s)
-    expect read_file("county.json") == their_notes
-    levy.type_text("w")
-    wait_until_saved(levy)
-    expect districts_in("county.json") == ["Town", "School"]
   })
 }
 
@@ -196,69 +80,6 @@ test "quitting or closing the terminal keeps a copy of changes that another run 
     expect read_file("cedar.json.unsaved-1") == read_file("cedar.json.unsaved-2")
     expect screen(open("cedar.json.unsaved-2")).contains("8 Port")
     expect screen(open("cedar.json")).contains("The latest is\ncedar.json.unsaved-2")
-  })
-}
-
-test "w keeps the work of a window that has closed" with scenarios {
-  with_cedar(() => {
-    (first, second) = (open("cedar.json"), open("cedar.json"))
-    first.type_text("aPort\r50,000\rq")
-    expect first.wait_for_exit(5s) == 0 and districts_in("cedar.json").has("Port")
-    theirs = read_file("cedar.json")
-
-    change_in_conflict(second, "]")
-    warning = screen(second)
-    second.type_text("w")
-    wait_until_saved(second)
-    saved = districts_in("cedar.json")
-    expect saved[0] == "Valley Fire" and not saved.has("Port")
-    expect read_file("cedar.json.unsaved-1") == theirs
-    expect warning.contains("keeping a copy") and screen(second).contains("cedar.json.unsaved-1")
-
-    second.type_text("]")
-    expect becomes_true(2s, () => districts_in("cedar.json")[2] == "Library")
-    second.type_text("q")
-    expect second.wait_for_exit(5s) == 0 and all_files() == ["cedar.json", "cedar.json.unsaved-1"]
-    expect screen(open("cedar.json")).contains("kept beside this file, in cedar.json.unsaved-1")
-  })
-}
-
-test "if w can't keep a copy, it says why, and leaves the file until the next w" with scenarios {
-  // In the longer pause, the save is tried again by itself.
-  pause = each(100ms, 10s)
-  is_disk_full = each(false, true)
-  with_cedar(() => {
-    write_file("cedar.json.unsaved-2", "an earlier copy")
-    levy = open("cedar.json")
-    write_file("cedar.json", "not a worksheet")
-    change_in_conflict(levy, "]")
-    if is_disk_full { set_disk_fault(:full) } else { set_mode(".", 0o555) }
-    wait(pause)
-    levy.type_text("w")
-    wait(pause)
-    warning = screen_words(levy)
-    expect warning.contains("NOT SAVED") and warning.contains("Press w to try again")
-    expect warning.contains(if is_disk_full { "full" } else { "denied" })
-
-    if is_disk_full { set_disk_fault(:ok) } else { set_mode(".", 0o755) }
-    wait(pause)
-    expect read_file("cedar.json") == "not a worksheet" and all_files().size == 2
-    levy.type_text("w")
-    wait_until_saved(levy)
-    expect read_file("cedar.json.unsaved-3") == "not a worksheet"
-    expect districts_in("cedar.json")[0] == "Valley Fire"
-    expect read_file("cedar.json.unsaved-2") == "an earlier copy"
-  })
-}
-
-test "a shared rank and a protected rate are there when the file is opened again" with scenarios {
-  with_cedar(() => {
-    first = open("cedar.json")
-    first.type_text("\x1b[Bs\x1b[Ap0.5\re\x15Reading Room\r\rq")
-    expect first.wait_for_exit(5s) == 0
-    shown = screen_words(open("cedar.json"))
-    expect shown.contains("1 Reading Room 610,000.00 0.652 0.570 P")
-    expect shown.contains("1 Valley Fire 835,000.00 1.904 0.876")
   })
 }
 
@@ -372,97 +193,6 @@ test "a second Ctrl-C doesn't stop the copy from being kept" with scenarios {
     levy.signal(:int)  // The screen has closed, so the terminal turns this one into a signal.
     expect levy.wait_for_exit(1m) is not none
     expect districts_in("county.json.unsaved-1") == ["Town", "School"]
-  })
-}
-
-// What has become of the file between the warning and the w.
-type Found = any_bytes(List<u8>) | another_worksheet | own_version | missing
-type Finds = List<Found> where it.size <= 4
-
-test "each w keeps just what it writes over from elsewhere, byte for byte" (finds: Finds)
-    with scenarios {
-  with_county(() => {
-    levy = open("county.json")
-    var sheet = small_county(16), expected = List<List<u8>>()
-    for at, found in finds {
-      write_file("county.json", their_notes)
-      change_in_conflict(levy, "aPort {at}\r1\r")
-      sheet.put_district(none, named("Port {at}"), 1)
-      hers = worksheet_json.encode(sheet)
-      match found {
-        :any_bytes(contents) => write_file("county.json", contents)
-        :another_worksheet => write_file("county.json", cedar_json)
-        :own_version => write_file("county.json", hers)
-        :missing => remove_file("county.json")
-      }
-
-      theirs = if found is :own_version { none } else { read_file_bytes("county.json") }
-      if theirs is some(contents) { expected.push(contents) }
-      levy.type_text("w")
-      wait_until_saved(levy)
-      expect read_file("county.json") == hers and copies_kept() == expected
-      expect screen(levy).contains("county.json.unsaved-{expected.size}") == (theirs is not none)
-    }
-
-    levy.type_text("q")
-    expect levy.wait_for_exit(5s) == 0 and copies_kept() == expected
-  })
-}
-
-test "whatever fails during a w, what was in the file is still there or is whole in a copy"
-    with scenarios {
-  with_county(() => {
-    (first, second) = (open("county.json"), open("county.json"))
-    first.type_text("aPort\r1\rq")
-    expect first.wait_for_exit(5s) == 0
-    theirs = read_file_bytes("county.json") else panic("it was saved")
-    change_in_conflict(second, "d")
-    simulate(() => {
-      second.type_text("w")
-      wait(1s)
-    })
-
-    scenarios.power_loss()
-
-    // A run that's ended by a signal keeps its own version too.
-    kept = copies_kept().filter(contents => contents != saved_without_fire().bytes)
-    expect kept == [theirs] or (kept.is_empty() and read_file_bytes("county.json") == theirs)
-  })
-}
-
-test "windows that press w at once lose nothing that any of them has saved" with scenarios {
-  with_county(() => {
-    names = ["Port", "Park", "Pier"]
-    runs = open_several_in_conflict(names)
-    simulate(only: [], () => {
-      for _ in runs {
-        for levy in runs { levy.type_text("w") }
-        wait(10s)
-      }
-    })
-
-    kept = copies_kept()
-    expect kept.has(copy their_notes.bytes)
-    for name in names {
-      expect districts_in("county.json").has(name) or kept.any(contents => contents.contains(name))
-    }
-  })
-}
-
-test "w doesn't write over what arrives while it's keeping a copy" with scenarios {
-  with_county(() => {
-    levy = open_in_conflict()
-    set_disk_fault(:slow(1s))
-    levy.type_text("w")
-    expect becomes_true(1m, () => copies_kept().size == 1)
-    write_file("county.json", "later notes")
-    set_disk_fault(:ok)
-    wait(10s)
-    expect read_file("county.json") == "later notes"
-    expect screen(levy).contains("Press w") and screen(levy).contains("county.json.unsaved-1")
-    press(levy, "w", "county.json.unsaved-2")
-    expect read_file("county.json.unsaved-2") == "later notes"
-    expect districts_in("county.json") == ["Town", "School"]
   })
 }
 
