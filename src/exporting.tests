@@ -1,0 +1,46 @@
+// Pressing x to export the rates.
+import server/scenarios { holds, read_file }
+import ./windows { districts_in, link, open, press, with_county }
+
+test "x exports the rates, and asks before it replaces a file" with scenarios {
+  with_county(() => {
+    levy = open("county.json")
+    press(levy, "x", "Exported the rates and shortfalls to levy-rates.csv.")
+    first = read_file("levy-rates.csv")
+    expect holds(first, "1,Fire,4000000.00,8000.00,2.000,1.000,4000.00,4000.00,")
+    press(levy, "]x", "Replace the file?")
+    press(levy, "n2", "AT CAP")
+    expect read_file("levy-rates.csv") == first
+    press(levy, "xy", "Exported")
+    expect holds(read_file("levy-rates.csv"), "2,Fire,4000000.00,8000.00,2.000,2.000,8000.00,0.00,")
+  })
+}
+
+test "an export that fails says so, and none replaces the worksheet" with scenarios {
+  with_county(() => {
+    press(open("county.json --export nowhere/rates.csv"), "x", "Not exported")
+    press(open("county.json --export ./county.json"), "x", "is the worksheet itself")
+    expect districts_in("county.json") == ["Fire", "Town", "School"]
+  })
+}
+
+test "an export doesn't take the place of a worksheet that isn't saved yet" with scenarios {
+  with_county(() => {
+    levy = open("new.json --export new.json")
+    levy.type_text("aPort\r75\rxq")
+    expect levy.wait_for_exit(5s) == 0
+    expect districts_in("new.json") == ["Port"]
+  })
+}
+
+test "links don't let an export take the place of a worksheet that isn't saved yet" with scenarios {
+  worksheet = each("new.json", "link", "link-to-link")
+  target = each("new.json", "link", "link-to-link", "other-link")
+  with_county(() => {
+    link("link", "new.json")
+    link("link-to-link", "link")
+    link("other-link", "./new.json")
+    press(open("{worksheet} --export {target}"), "x", "is the worksheet itself")
+    expect read_file("new.json") is none
+  })
+}
