@@ -7,6 +7,7 @@ import ./worksheet { Worksheet }
 
 pub const up = "\x1b[A"
 pub const down = "\x1b[B"
+pub const right = "\x1b[C"
 pub const left = "\x1b[D"
 pub const home_key = "\x1b[H"
 pub const delete = "\x1b[3~"

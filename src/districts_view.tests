@@ -78,6 +78,16 @@ test "a shortfall that isn't the cap's doing has its own cause" {
   expect screen.has("2 Port 75.00 0.000 0.000 75.00 no value")
 }
 
+test "a cap of zero cuts every rate to nothing, on each tab" {
+  var clerk = Clerk(cedar_county())
+  screen = clerk.press("c{clear}0\r\r")
+  expect screen[3..10].all(row => row.words().list() is [.., "0.000", _, "CAP"])
+  expect screen.has("In all, they raise $0.00 and are short $22,015,000.00.")
+  expect shows(screen, "Cut by 0.652 to keep Millbrook within the cap.")
+  expect clerk.press("2")[3..8].all(row => row.ends_with("0.000 0.000 AT CAP"))
+  expect clerk.press("3").has("Bungalow Millbrook Flats 187,450.00 4,425.69 0.00 4,425.69")
+}
+
 test "moving a district down the order passes its cut to the next" {
   var clerk = Clerk(small_county(16))
   expect clerk.press("[]")[3..5]

@@ -1,6 +1,8 @@
 // Pressing x to export the rates.
-import server/scenarios { holds, read_file }
-import ./windows { districts_in, link, open, press, with_county }
+import csv
+import server/scenarios { holds, read_file, read_file_bytes, wait, write_file }
+import ./counties { cedar_json }
+import ./windows { districts_in, link, open, press, screen, with_cedar, with_county }
 
 test "x exports the rates, and asks before it replaces a file" with scenarios {
   with_county(() => {
@@ -13,6 +15,29 @@ test "x exports the rates, and asks before it replaces a file" with scenarios {
     expect read_file("levy-rates.csv") == first
     press(levy, "xy", "Exported")
     expect holds(read_file("levy-rates.csv"), "2,Fire,4000000.00,8000.00,2.000,2.000,8000.00,0.00,")
+  })
+}
+
+test "while it asks whether to replace a file, d and q do nothing" with scenarios {
+  with_cedar(() => {
+    write_file("levy-rates.csv", "old")
+    levy = open("cedar.json")
+    press(levy, "3x", "Replace the file?")
+    question = screen(levy)
+    levy.type_text("dq")
+    expect levy.wait_for_exit(1s) is none and screen(levy) == question
+
+    levy.type_text("\x1b")
+    wait(1s)
+    expect not screen(levy).contains("Replace the file?") and read_file("levy-rates.csv") == "old"
+    expect read_file_bytes("cedar.json") == cedar_json
+    for home in ["Bungalow", "Main Street house", "Farmhouse", "Lake cabin"] {
+      expect screen(levy).contains(home)
+    }
+
+    press(levy, "xy", "Exported")
+    rows = csv.rows(read_file("levy-rates.csv") else panic("it was exported"), ',')
+    expect rows.size == 8 and rows[1..].map(row => row[1]) == districts_in("cedar.json")
   })
 }
 

@@ -1,5 +1,5 @@
 // Ctrl-U, and the keys that take it back.
-import ./clerks { Clerk, clear, home_key, left }
+import ./clerks { Clerk, clear, escape, home_key, left }
 import ./counties { cedar_county, small_county }
 
 fn Clerk.form_after(edit self, keys: Str) -> Form {
@@ -29,4 +29,12 @@ test "in any form, Ctrl-U empties just the field that she's in, wherever the cur
 test "after Ctrl-U at the end of a field, Ctrl-Y or Ctrl-_ brings its text back" {
   var clerk = Clerk(small_county(16))
   expect clerk.form_after("e{clear}{each("\x19", "\x1f")}").fields[0] == "Fire"
+}
+
+test "after Ctrl-U anywhere else, Ctrl-Y brings back nothing, but Esc keeps the old value" {
+  var clerk = Clerk(cedar_county())
+  moves = each("{left}{left}", "{home_key}")
+  expect clerk.form_after("e{moves}{clear}\x19").fields == ["", "610,000.00"]
+  expect clerk.press(escape)[3].starts_with("1 Library 610,000.00")
+  expect clerk.press("u").has("There's nothing to undo.")
 }

@@ -67,6 +67,17 @@ test "each of the example's bills fits whole, with its installments" {
   ]
 }
 
+test "a new home is in the area that's selected on the areas tab, and is billed there" {
+  var clerk = Clerk(cedar_county())
+  expect clerk.bill("2{down.repeat(3)}3aBarn\r$100,000\r") == [
+    "Valley Fire 1.904 1.446 144.60 72.30 72.30",
+    "West Schools 12.292 12.292 1,229.20 614.60 614.60",
+    "County 3.946 3.946 394.60 197.30 197.30",
+    "Total $1,768.40 1st half $884.20 2nd half $884.20",
+  ]
+  expect clerk.press("").has("Barn North Farms 100,000.00 1,814.20 1,768.40 45.80")
+}
+
 test "the halves follow a shared cut, and its undoing" {
   var clerk = Clerk(cedar_county())
   shared = clerk.bill("{down}s3")

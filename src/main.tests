@@ -1,7 +1,8 @@
 // Opening a worksheet. The rest of a run is in saving.tests, overwriting.tests, exporting.tests and
 // endings.tests.
 import server/scenarios { read_file, remove_file, run_command, write_file }
-import ./windows { open, screen, their_notes, with_county }
+import ./clerks { down }
+import ./windows { open, press, screen, their_notes, with_cedar, with_county }
 
 test "it says so if there's no terminal" with scenarios {
   with_county(() => {
@@ -16,6 +17,16 @@ test "a file that isn't a worksheet is left alone" with scenarios {
     outcome = run_command("list.txt")
     expect outcome.exit_code == 1 and outcome.stderr.contains("isn't a valid worksheet")
     expect read_file("list.txt") == "milk"
+  })
+}
+
+test "the notice of a copy stays until the first key, which works as usual" with scenarios {
+  with_cedar(() => {
+    write_file("cedar.json.unsaved-1", "hers")
+    levy = open("cedar.json")
+    expect screen(levy).contains("Unsaved work was kept beside this file, in cedar.json.unsaved-1")
+    press(levy, down, "╭ Valley Fire ─")
+    expect not screen(levy).contains("unsaved") and read_file("cedar.json.unsaved-1") == "hers"
   })
 }
 

@@ -1,8 +1,9 @@
 // How a name that's typed into a form is tidied.
 import ./app { Tab }
-import ./clerks { Clerk, clear, shows }
-import ./counties { county, small_county }
+import ./clerks { Clerk, clear, escape, select, shows }
+import ./counties { cedar_json, county, small_county }
 import ./worksheet { Worksheet }
+import ./worksheet_json
 
 type Role = kept | gap | dropped
 
@@ -47,6 +48,18 @@ test "a name that only looks like one in use, or like a blank, is refused as tha
   )
   var clerk = Clerk(county(none, [], [("Library", 1, []), ("Valley Fire", 1, [])]))
   expect shows(clerk.press("a{typed}\r1\r"), message) and clerk.app.revision == 0
+}
+
+test "editing a row tidies the name that it has from the file, unless that one is taken" {
+  untidy = worksheet_json.decode(
+    cedar_json.replace("Library", "Valley  Fire").replace("County", "Cedar  County")
+  )
+  var clerk = Clerk(untidy)
+  expect shows(clerk.press("e\r\r"), "The name Valley Fire is already in use.")
+  _ = clerk.press(escape)
+  expect clerk.app.table.sheet == untidy
+  _ = clerk.press("{select(:districts, 6)}e\r\r")
+  expect clerk.app.table.sheet.districts[6].name.text == "Cedar County"
 }
 
 test "any form enters a name as its words with one space between, and refuses one with none" (

@@ -1,5 +1,6 @@
 // Saving each change while the worksheet is open.
-import server/scenarios { becomes_true, read_file, set_disk_fault, wait }
+import server/scenarios { becomes_true, read_file, set_disk_fault, wait, write_file }
+import ./counties { cedar_county, cedar_json }
 import ./windows {
   districts_in, open, press, screen, screen_words, wait_until_saved, with_cedar, with_county,
 }
@@ -33,6 +34,32 @@ test "a shared rank and a protected rate are there when the file is opened again
     shown = screen_words(open("cedar.json"))
     expect shown.contains("1 Reading Room 610,000.00 0.652 0.570 P")
     expect shown.contains("1 Valley Fire 835,000.00 1.904 0.876")
+  })
+}
+
+test "a file may name an area in any case or order, or twice, and a save names it as it's listed"
+    with scenarios {
+  edited = cedar_json
+    .replace(
+      `["Millbrook", "Millbrook Flats", "Ashford", "Lakeshore"]`,
+      `["LAKESHORE", "millbrook", "Millbrook", "Millbrook Flats", "Ashford"]`,
+    )
+    .replace(`"area": "Millbrook Flats"`, `"area": "MILLBROOK FLATS"`)
+  expect edited.contains("LAKESHORE") and edited.contains("MILLBROOK FLATS")
+  with_cedar(() => {
+    write_file("edited.json", edited)
+    levy = open("edited.json")
+    expect screen(levy) == screen(open("cedar.json"))
+    expect screen(levy).contains("$935,350,000.00 of value in 4 areas")
+    levy.type_text("]q")
+    expect levy.wait_for_exit(5s) == 0
+
+    saved = (read_file("edited.json") else panic("it was saved")).words().list().join(" ")
+    expect saved.contains(`"Millbrook", "Millbrook Flats", "Ashford", "Lakeshore"`)
+    expect saved.contains(`"area": "Millbrook Flats"`)
+    var sheet = cedar_county()
+    _ = sheet.move_district(0, :later)
+    expect read_file("edited.json") == worksheet_json.encode(sheet)
   })
 }
 

@@ -1,10 +1,35 @@
 // What holds for the whole screen, whichever tab or list the clerk is in.
-import ./clerks { Clerk, clear, down, shows }
+import ./clerks { Clerk, clear, down, left, right, shows }
 import ./counties { cedar_county, small_county }
 
 test "each tab of an empty worksheet says what to do" {
   var clerk = Clerk(Worksheet.new())
   expect shows(clerk.press(each("1", "2", "3")), "Press a to add")
+}
+
+test "Right and Left go through the tabs, and stop at each end" {
+  var clerk = Clerk(cedar_county())
+  for title in ["Areas", "Sample homes", "Sample homes"] {
+    expect clerk.press(right)[1].starts_with("╭ {title}")
+  }
+
+  for title in ["Areas", "Districts", "Districts"] {
+    expect clerk.press(left)[1].starts_with("╭ {title}")
+  }
+}
+
+test "each tab keeps its selected row while she's on another" {
+  var clerk = Clerk(cedar_county())
+  _ = clerk.press("{down.repeat(2)}{right}{down.repeat(3)}{right}{down}")
+  for (keys, row) in [
+    (left, "North Farms"),
+    (left, "Town of Millbrook"),
+    (right, "North Farms"),
+    (right, "Main Street house"),
+  ] {
+    _ = clerk.press(keys)
+    expect clerk.highlighted().contains(row)
+  }
 }
 
 test "the key help shows s, p and r" {
