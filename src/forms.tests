@@ -36,6 +36,13 @@ test "a form with a mistake stays open at the field to correct" {
   expect shows(clerk.press(" 2\r\r"), "4 fire 2 12,500.00")
 }
 
+test "so does the form for the cap and the unit" {
+  var clerk = Clerk(small_county(16))
+  expect shows(clerk.press("cx\rx\r"), "Enter a cap from 0")
+  expect shows(clerk.press("{clear}9\r\r"), "Enter a unit from 0")
+  expect clerk.press("{clear}1\r")[0].ends_with("Cap 9, unit 1, per $1,000")
+}
+
 test "a form that's canceled, refused or accepted as it is changes nothing" {
   var clerk = Clerk(small_county(16))
   _ = clerk.press(each("1", "2", "3"))

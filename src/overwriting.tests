@@ -30,6 +30,30 @@ test "a file that was changed elsewhere is written over only at w" with scenario
   })
 }
 
+test "w still works once a retry has failed for another reason" with scenarios {
+  with_county(() => {
+    levy = open_in_conflict()
+    set_mode("county.json", 0)
+    press(levy, "", "NOT SAVED, still trying")
+    set_mode("county.json", 0o644)
+    press(levy, "w", "county.json.unsaved-1")
+    expect read_file("county.json") == saved_without_fire()
+  })
+}
+
+test "w does nothing at a failed save until she has been told that the file was changed"
+    with scenarios {
+  with_county(() => {
+    levy = open("county.json")
+    set_disk_fault(:full)
+    press(levy, "d", "NOT SAVED, still trying")
+    set_disk_fault(:ok)
+    write_file("county.json", their_notes)
+    press(levy, "w", "Press w to write over it")
+    expect read_file("county.json") == their_notes and copies_kept().is_empty()
+  })
+}
+
 test "w keeps the work of a window that has closed" with scenarios {
   with_cedar(() => {
     (first, second) = (open("cedar.json"), open("cedar.json"))

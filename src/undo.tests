@@ -99,6 +99,12 @@ test "undo selects the row that was deleted, or the one from before an addition"
   expect shows(clerk.press("r"), "Bill for Loft")
 }
 
+test "undo and redo leave the other tabs' rows as she has them now" {
+  var clerk = Clerk(cedar_county())
+  expect shows(clerk.press("]3{down}{down}u3"), "Bill for Farmhouse")
+  expect shows(clerk.press("{down}r3"), "Bill for Lake cabin")
+}
+
 test "undo selects what was selected before any change, and redo what was after it" (
   sketch: Sketch,
   outings: Outings,
