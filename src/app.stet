@@ -2,23 +2,18 @@
 import ./coverage { Checklist, Side }
 import ./forms { BadField, Form, Subject }
 import ./levy_table { LevyTable }
+import ./selection { Selection }
 import ./worksheet { Direction, Refusal, Worksheet }
 
 // Each version is a whole table, which takes 4 MB for a county of 5,000 areas.
 const max_undo_steps = 100
 
-pub type Tab = districts | areas | homes
 pub type Dialog = closed | form(Form) | checklist(Checklist) | replace_export
 
 pub type App {
   // It's frozen because the event loop copies the state at every key.
   pub readonly table: Frozen<LevyTable>,
-  pub tab: Tab = :districts,
-  // The selected row of each tab's table, and of the list of districts below an area or a home.
-  pub district: Size = 0,
-  pub area: Size = 0,
-  pub home: Size = 0,
-  pub line: Size = 0,
+  pub selection: Selection = Selection.new(),
   pub dialog: Dialog = :closed,
   // A message that stays until the next key.
   pub notice: Text = "",
@@ -34,11 +29,8 @@ pub type App {
     @revision > old @revision or (@revision == old @revision and identical(@table, old @table))
   }
 
-// A tab, and the selected rows of its table and of the list below that.
-pub data Place { tab: Tab, row: Size, line: Size }
-
 // What undo or redo goes back to, and where the clerk was just before and after that change.
-pub data Version { table: Frozen<LevyTable>, before: Place, after: Place }
+pub data Version { table: Frozen<LevyTable>, before: Selection, after: Selection }
 
 pub fn App.new(take sheet: Worksheet) -> App { App { table: Frozen.of(LevyTable.of(sheet)) } }
 
@@ -52,21 +44,20 @@ fn App.change_to(edit self, take sheet: Worksheet, selects: Size? = none) {
   }
 
   if sheet == @table.sheet { return }
-  before = @place()
-  after = Place { ..before, row: selects else before.row }
-  @past.push(Version { table: @table, before, after })
+  before = @selection
+  if selects is some(row) { @selection.set_row(row) }
+  @past.push(Version { table: @table, before, after: @selection })
   if @past.size > max_undo_steps { @past.remove(0) }
   @undone.clear()
   @revision += 1
   @table = Frozen.of(LevyTable.of(sheet))
-  @go_to(after)
 }
 
 pub fn App.undo(edit self) {
   version = @past.pop() else return @notice.add("There's nothing to undo.")
   replaced = @switch_to(version)
   @undone.push(replaced)
-  @go_to(version.before)
+  @selection.return_to(version.before)
   @notice = "Undone. Press r to redo."
 }
 
@@ -74,7 +65,7 @@ pub fn App.redo(edit self) {
   version = @undone.pop() else return @notice.add("There's nothing to redo.")
   replaced = @switch_to(version)
   @past.push(replaced)
-  @go_to(version.after)
+  @selection.return_to(version.after)
 }
 
 // Returns the version that it replaces.
@@ -83,31 +74,13 @@ fn App.switch_to(edit self, version: Version) -> Version {
   Version { ..version, table: replace(edit @table, version.table) }
 }
 
-fn App.place(self) -> Place {
-  row = match @tab {
-    :districts => @district
-    :areas => @area
-    :homes => @home
-  }
-
-  Place { tab: @tab, row, line: @line }
-}
-
-fn App.go_to(edit self, place: Place) {
-  (@tab, @line) = (place.tab, place.line)
-  match place.tab {
-    :districts => @district = place.row
-    :areas => @area = place.row
-    :homes => @home = place.row
-  }
-}
-
 // Returns none if this tab's table is empty.
-pub fn App.selected(self) -> Size? {
-  (row, count) = match @tab {
-    :districts => (@district, @table.sheet.districts.size)
-    :areas => (@area, @table.sheet.areas.size)
-    :homes => (@home, @table.sheet.homes.size)
+pub fn App.selected_row(self) -> Size? {
+  row = @selection.row()
+  count = match @selection.tab {
+    :districts => @table.sheet.districts.size
+    :areas => @table.sheet.areas.size
+    :homes => @table.sheet.homes.size
   }
 
   if row < count { row } else { none }
@@ -115,7 +88,7 @@ pub fn App.selected(self) -> Size? {
 
 // Opens the form for a row of this tab's table, or with none for a new row.
 pub fn App.open_row(edit self, row: Size?) {
-  match @tab {
+  match @selection.tab {
     :districts => @open_form(:district(row))
     :areas => @open_form(:area(row))
     :homes if @table.sheet.areas.is_empty() => @notice = "Add an area first, for the home to be in."
@@ -124,7 +97,7 @@ pub fn App.open_row(edit self, row: Size?) {
 }
 
 pub fn App.open_form(edit self, subject: Subject) {
-  @dialog = :form(Form.new(@table.sheet, subject, @area))
+  @dialog = :form(Form.new(@table.sheet, subject, @selection.row_on(:areas)))
 }
 
 // Enters the open form and closes it. If something's wrong, it stays open, and this returns the
@@ -170,23 +143,23 @@ pub fn App.submit_checklist(edit self) {
   @dialog = :closed
 }
 
-// Moves the selected district in the order of trimming, and keeps it selected.
-pub fn App.move_district(edit self, direction: Direction) {
+// Moves a district in the order of trimming, and selects it there.
+pub fn App.move_district(edit self, row: Size, direction: Direction) {
   var sheet = @table.sheet
-  moved_to = sheet.move_district(@district, direction)
+  moved_to = sheet.move_district(row, direction)
   @change_to(sheet, selects: moved_to)
 }
 
-pub fn App.toggle_sharing(edit self) {
+pub fn App.toggle_sharing(edit self, row: Size) {
   var sheet = @table.sheet
-  sheet.toggle_sharing(@district) catch refusal { return @notice.add(refusal.message()) }
+  sheet.toggle_sharing(row) catch refusal { return @notice.add(refusal.message()) }
   @change_to(sheet)
 }
 
 // Removes a row of this tab's table.
 pub fn App.remove(edit self, row: Size) {
   var sheet = @table.sheet
-  match @tab {
+  match @selection.tab {
     :districts => sheet.remove_district(row)
     :areas => sheet.remove_area(row) catch refusal { return @notice.add(refusal.message()) }
     :homes => sheet.remove_home(row)
@@ -197,7 +170,7 @@ pub fn App.remove(edit self, row: Size) {
 }
 
 fn App.name_at(self, row: Size) -> Text {
-  match @tab {
+  match @selection.tab {
     :districts => @table.sheet.districts[row].name.text
     :areas => @table.sheet.areas[row].name.text
     :homes => @table.sheet.homes[row].name.text

@@ -2,6 +2,7 @@
 import ./amounts { Cap, ProtectedRate, Unit, Usd }
 import ./clerks { Clerk, clear, down, escape, select, up }
 import ./counties { Sketch }
+import ./selection { Tab }
 import ./worksheet_json
 
 // It refers to areas by name, so it has no positions to renumber.

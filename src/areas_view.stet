@@ -10,8 +10,9 @@ pub const lower_list = "covering"
 
 pub fn show(edit app: App) {
   table = app.table
+  areas = table.sheet.areas
   ui.panel("Areas", height: :fill, () => {
-    if table.sheet.areas.is_empty() { return cells.hint("No areas yet. Press a to add one.") }
+    if areas.is_empty() { return cells.hint("No areas yet. Press a to add one.") }
     columns = [
       name_column("Area"),
       number_column("Taxable value"),
@@ -20,13 +21,14 @@ pub fn show(edit app: App) {
       number_column("Room"),
       word_column(""),
     ]
-    app.area =
-      cells.table("areas", columns, table.sheet.areas.size, app.area, at => area_row(table, at))
+    app.selection.set_row(
+      cells.table("areas", columns, areas.size, app.selection.row(), at => area_row(table, at))
+    )
   })
 
-  area = table.sheet.areas.get(app.area) else return
-  ui.panel("Districts that cover {area.name.text}", height: :fill, () => {
-    covering = table.sheet.districts_over(app.area)
+  selected = app.selected_row() else return
+  ui.panel("Districts that cover {areas[selected].name.text}", height: :fill, () => {
+    covering = table.sheet.districts_over(selected)
     if covering.is_empty() { return cells.hint("None. Press Space to choose them.") }
     columns = [
       name_column("District"),
@@ -34,12 +36,12 @@ pub fn show(edit app: App) {
       number_column("Rate"),
       name_column("Cut forced by"),
     ]
-    app.line = cells.table(
+    app.selection.line = cells.table(
       lower_list,
       columns,
       covering.size,
-      app.line,
-      line => district_row(table, covering[line], app.area),
+      app.selection.line,
+      line => district_row(table, covering[line], selected),
     )
   })
 }

@@ -1,7 +1,8 @@
 // A clerk for the other tests. Her Session runs the view with no terminal.
 import extra/term_ui as ui
 import extra/tui
-import ./app { App, Tab }
+import ./app { App }
+import ./selection { Tab }
 import ./view
 import ./worksheet { Worksheet }
 

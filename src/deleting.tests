@@ -47,7 +47,7 @@ test "wherever she is, d and Delete remove the row that's highlighted, or else n
 
   var expected = small_county(16)
   row = looker.highlighted()
-  notice = match (looker.app.tab, row.words().first() else "") {
+  notice = match (looker.app.selection.tab, row.words().first() else "") {
     (:districts, rank) => {
       expected.remove_district((rank.to_int() else panic("a district's row has a rank")) - 1)
       "Deleted"

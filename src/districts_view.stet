@@ -23,15 +23,17 @@ pub fn show(edit app: App) {
       number_column("Shortfall"),
       word_column("Cause"),
     ]
-    app.district =
-      cells.table("districts", columns, table.rates.size, app.district, at => row(table, at))
+    app.selection.set_row(
+      cells.table("districts", columns, table.rates.size, app.selection.row(), at => row(table, at))
+    )
     ui.label(totals(table), style: cells.muted_style)
   })
 
-  district = table.sheet.districts.get(app.district) else return
+  selected = app.selected_row() else return
+  district = table.sheet.districts[selected]
   ui.panel(district.name.text, height: :fixed(explanation_height), padding: (1, 0), () => {
-    if district.is_protected() { ui.text(protection(table, app.district)) }
-    for sentence in explanation(table, app.district) { ui.text(sentence) }
+    if district.is_protected() { ui.text(protection(table, selected)) }
+    for sentence in explanation(table, selected) { ui.text(sentence) }
   })
 }
 

@@ -1,13 +1,14 @@
 // What a form enters, and what it refuses.
 import ./clerks { Clerk, clear, down, escape, shows }
 import ./counties { small_county }
+import ./selection { Tab }
 
 test "a district, an area and a home can be added, and each is then selected" {
   var clerk = Clerk(small_county(16))
   expect clerk.press("aPort\r$1,500\r").has("4 Port 1,500.00 0.000 0.000 1,500.00 no value")
   expect clerk.press("2aQuay 3\r70000\r").has("Quay 3 70,000.00 0.000 0.000 16.000")
   expect clerk.press("3aLoft\r900\r").has("Loft Quay 3 900.00 0.00 0.00 0.00")
-  expect (clerk.app.district, clerk.app.area, clerk.app.home) == (3, 3, 2)
+  expect Tab.all.map(tab => clerk.app.selection.row_on(tab)) == [3, 3, 2]
 }
 
 test "a change to a request, a value or the limits reaches the rates at once" {

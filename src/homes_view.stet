@@ -7,7 +7,6 @@ import ./bills { Bill }
 import ./cells { Row, name_column, number_column }
 import ./installments { Installments }
 import ./levy_table { LevyTable }
-import ./worksheet { Home }
 
 pub const lower_list = "bill"
 
@@ -27,10 +26,13 @@ pub fn show(edit app: App) {
       number_column("Bill"),
       number_column("Saves"),
     ]
-    app.home = cells.table("homes", columns, homes.size, app.home, at => home_row(table, homes[at]))
+    app.selection.set_row(
+      cells.table("homes", columns, homes.size, app.selection.row(), at => home_row(table, at))
+    )
   })
 
-  home = homes.get(app.home) else return
+  selected = app.selected_row() else return
+  home = homes[selected]
   bill = Bill.of(table, home)
   installments = Installments.of(bill)
   ui.panel("Bill for {home.name.text}", height: :weighted(3), () => {
@@ -43,11 +45,11 @@ pub fn show(edit app: App) {
       money_column("1st half", installments.first_halves),
       money_column("2nd half", installments.second_halves),
     ]
-    app.line = cells.table(
+    app.selection.line = cells.table(
       lower_list,
       columns,
       bill.districts.size,
-      app.line,
+      app.selection.line,
       line => bill_row(table, bill, installments, line),
     )
     ui.label(totals(bill, installments), style: Style { bold: true }, align: :right)
@@ -66,7 +68,8 @@ fn totals(bill: Bill, installments: Installments) -> Text {
   "Total ${dollars(bill.total)}   1st half ${first}   2nd half ${second} "
 }
 
-fn home_row(table: LevyTable, home: Home) -> Row {
+fn home_row(table: LevyTable, at: Size) -> Row {
+  home = table.sheet.homes[at]
   bill = Bill.of(table, home)
   Row {
     cells: [

@@ -2,6 +2,7 @@
 import ./amounts { Usd }
 import ./clerks { Clerk, clear, down }
 import ./counties { cedar_county, county, named, small_county }
+import ./worksheet { Home }
 
 const heading = "District Needed Rate Tax 1st half 2nd half"
 

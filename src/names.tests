@@ -1,7 +1,7 @@
 // How a name that's typed into a form is tidied.
-import ./app { Tab }
 import ./clerks { Clerk, clear, escape, select, shows }
 import ./counties { cedar_json, county, small_county }
+import ./selection { Tab }
 import ./worksheet { Worksheet }
 import ./worksheet_json
 
@@ -81,10 +81,11 @@ test "any form enters a name as its words with one space between, and refuses on
   }
 
   sheet = clerk.app.table.sheet
+  row = clerk.app.selection.row_on(tab)
   entered = match tab {
-    :districts => sheet.districts[clerk.app.district].name
-    :areas => sheet.areas[clerk.app.area].name
-    :homes => sheet.homes[clerk.app.home].name
+    :districts => sheet.districts[row].name
+    :areas => sheet.areas[row].name
+    :homes => sheet.homes[row].name
   }
 
   expect Name.read(words.join(" ")) == entered

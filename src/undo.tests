@@ -1,7 +1,8 @@
 // Undo and redo, and the rows that they select.
-import ./app { App, Change, Model, Tab }
+import ./app { App, Change, Model }
 import ./clerks { Clerk, clear, down, escape, select, shows, up }
 import ./counties { Sketch, cedar_county, small_county }
+import ./selection { Tab }
 import ./worksheet { Worksheet }
 
 // Some of these are whole entries, since single keys would seldom get through a form.
@@ -44,7 +45,12 @@ fn Clerk.go(edit self, visit: Visit) {
 data Sight { sheet: Worksheet, tab: Tab, row: Size?, line: Size }
 
 fn Sight.of(app: App) -> Sight {
-  Sight { sheet: app.table.sheet, tab: app.tab, row: app.selected(), line: app.line }
+  Sight {
+    sheet: app.table.sheet,
+    tab: app.selection.tab,
+    row: app.selected_row(),
+    line: app.selection.line,
+  }
 }
 
 type Outings = List<(Change, Visit)> where it.size <= 6

@@ -2,12 +2,13 @@
 import extra/term_ui as ui
 import extra/tui { Style }
 import ./amounts { mills }
-import ./app { App, Tab }
+import ./app { App }
 import ./areas_view
 import ./coverage_view
 import ./districts_view
 import ./form_view
 import ./homes_view
+import ./selection { Tab }
 import ./worksheet { Worksheet }
 
 pub fn show(edit app: App) {
@@ -22,7 +23,7 @@ pub fn show(edit app: App) {
     ui.label(limits(app.table.sheet), style: Style { bold: true })
   })
 
-  match app.tab {
+  match app.selection.tab {
     :districts => districts_view.show(edit app)
     :areas => areas_view.show(edit app)
     :homes => homes_view.show(edit app)
@@ -41,7 +42,7 @@ pub fn show(edit app: App) {
 
 fn shortcuts(edit app: App) {
   if ui.is_pressed(:char('a'), help: "add") { app.open_row(none) }
-  if app.selected() is some(row) { row_shortcuts(edit app, row) }
+  if app.selected_row() is some(row) { row_shortcuts(edit app, row) }
   if ui.is_pressed(:char('c'), help: "cap & unit") { app.open_form(:limits) }
   if ui.is_pressed(:char('u'), help: "undo") { app.undo() }
   if ui.is_pressed(:char('r'), help: "redo") { app.redo() }
@@ -54,12 +55,12 @@ fn row_shortcuts(edit app: App, row: Size) {
     delete_row(edit app, row)
   }
 
-  match app.tab {
+  match app.selection.tab {
     :districts => {
       if ui.is_pressed(:char(' '), help: "areas") { app.open_checklist(:areas_of(row)) }
-      if ui.is_pressed(:char('['), help: "trim sooner") { app.move_district(:sooner) }
-      if ui.is_pressed(:char(']'), help: "trim later") { app.move_district(:later) }
-      if ui.is_pressed(:char('s'), help: "share rank") { app.toggle_sharing() }
+      if ui.is_pressed(:char('['), help: "trim sooner") { app.move_district(row, :sooner) }
+      if ui.is_pressed(:char(']'), help: "trim later") { app.move_district(row, :later) }
+      if ui.is_pressed(:char('s'), help: "share rank") { app.toggle_sharing(row) }
       if ui.is_pressed(:char('p'), help: "protect") { app.open_form(:protection(row)) }
     }
     :areas => if ui.is_pressed(:char(' '), help: "districts") {
@@ -81,13 +82,13 @@ fn delete_row(edit app: App, row: Size) {
 }
 
 fn tab_bar(edit app: App) {
-  var position: Size = Int(app.tab)
+  var position: Size = Int(app.selection.tab)
   ui.tabs("tabs", ["1 Districts", "2 Areas", "3 Homes"], edit position, takes_focus: false)
   for at, digit in "123".char_list() {
     if ui.is_pressed(:char(digit)) { position = at }
   }
 
-  app.tab = Tab.all[position]
+  app.selection.tab = Tab.all[position]
 }
 
 fn limits(sheet: Worksheet) -> Text {
