@@ -77,7 +77,7 @@ fn totals(table: LevyTable) -> Text {
 }
 
 fn protection(table: LevyTable, at: Size) -> Text {
-  rate = mills(table.sheet.districts[at].protected_rate.units, table.sheet.unit)
+  rate = table.sheet.districts[at].protected_rate_text(table.sheet.unit)
   below = if table.is_below_protection(at) { ", but cut below its protected rate" } else { "" }
   "Protected at {rate}{below}."
 }

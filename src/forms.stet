@@ -35,15 +35,9 @@ pub fn Form.new(sheet: Worksheet, subject: Subject, area: Size) -> Form {
       cap = sheet.cap.map(cap => mills(cap.units, sheet.unit)) else ""
       Form { subject, fields: [cap, mills(sheet.unit.units, sheet.unit)] }
     }
-    :protection(at) => {
-      district = sheet.districts[at]
-      rate = if district.is_protected() {
-        mills(district.protected_rate.units, sheet.unit)
-      } else {
-        ""
-      }
-
-      Form { subject, fields: [rate] }
+    :protection(at) => Form {
+      subject,
+      fields: [sheet.districts[at].protected_rate_text(sheet.unit)],
     }
   }
 }

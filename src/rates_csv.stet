@@ -39,11 +39,7 @@ pub fn encode(table: LevyTable) -> Text {
       plain_dollars(money.lost_to_cap),
       plain_dollars(money.lost_to_rounding),
       note(table, at),
-      if district.is_protected() {
-        mills(district.protected_rate.units, table.sheet.unit)
-      } else {
-        ""
-      },
+      district.protected_rate_text(table.sheet.unit),
     ])
   }
 

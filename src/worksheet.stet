@@ -1,7 +1,7 @@
 // All that the clerk enters, and the changes that she can make to it.
 //
 // A district or a home refers to an area by its position in `areas`.
-import ./amounts { Cap, ProtectedRate, Unit, Usd }
+import ./amounts { Cap, ProtectedRate, Unit, Usd, mills }
 import ./names { Name }
 
 pub data District {
@@ -54,6 +54,11 @@ pub fn Refusal.message(self) -> Text {
 pub fn Worksheet.new() -> Worksheet { Worksheet {} }
 
 pub fn District.is_protected(self) -> Bool { @protected_rate > 0 }
+
+// Returns the protected rate as it's shown, or a blank if there's none.
+pub fn District.protected_rate_text(self, unit: Unit) -> Text {
+  if @is_protected() { mills(@protected_rate.units, unit) } else { "" }
+}
 
 // Returns the positions of the districts that cover an area, in the order of trimming.
 pub fn Worksheet.districts_over(self, area: Size) -> List<Size> {
