@@ -1,6 +1,6 @@
 // The state of the interface, and what the clerk can do to it. Nothing here draws or uses files.
 import ./coverage { Checklist, Side }
-import ./forms { BadField, Form, Subject }
+import ./forms { BadField, Field, Form, Subject }
 import ./levy_table { LevyTable }
 import ./selection { Selection }
 import ./worksheet { Direction, Refusal, Worksheet }
@@ -102,12 +102,12 @@ pub fn App.open_form(edit self, subject: Subject) {
 
 // Enters the open form and closes it. If something's wrong, it stays open, and this returns the
 // field to correct.
-pub fn App.submit_form(edit self) -> Size? {
+pub fn App.submit_form(edit self) -> Field? {
   :form(form) = @dialog else return none
   sheet = form.entered_in(@table.sheet) catch e {
     bad = match e {
       BadField(bad) => bad
-      Refusal(refusal) => BadField { field: 0, message: refusal.message() }
+      Refusal(refusal) => BadField { field: :name, message: refusal.message() }
     }
 
     @dialog = :form(Form { ..form, problem: bad.message })

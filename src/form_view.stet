@@ -2,47 +2,55 @@
 import extra/term_ui as ui
 import ./app { App }
 import ./cells
-import ./forms { Form, Subject }
+import ./forms { Field, Form, Subject }
 import ./worksheet { Worksheet }
 
-table captions(subject: Subject) -> (Str, List<Str>) {
-  :district(none) => ("New district", ["Name", "Request, $"])
-  :district(_)    => ("Change the district", ["Name", "Request, $"])
-  :area(none)     => ("New area", ["Name", "Taxable value, $"])
-  :area(_)        => ("Change the area", ["Name", "Taxable value, $"])
-  :home(none)     => ("New sample home", ["Name", "Taxable value, $"])
-  :home(_)        => ("Change the sample home", ["Name", "Taxable value, $"])
-  :limits         => ("Limits, in dollars per $1,000 of value", ["Combined cap", "Round down to"])
-  :protection(_)  => ("Protection, in dollars per $1,000 of value", ["Protected rate"])
+table title(subject: Subject) -> Str {
+  :district(none) => "New district"
+  :district(_)    => "Change the district"
+  :area(none)     => "New area"
+  :area(_)        => "Change the area"
+  :home(none)     => "New sample home"
+  :home(_)        => "Change the sample home"
+  :limits         => "Limits, in dollars per $1,000 of value"
+  :protection(_)  => "Protection, in dollars per $1,000 of value"
 }
 
-const field_names = ["first", "second"]
+table label(field: Field, subject: Subject) -> Str {
+  :name           | _            => "Name"
+  :amount         | :district(_) => "Request, $"
+  :amount         | _            => "Taxable value, $"
+  :cap            | _            => "Combined cap"
+  :unit           | _            => "Round down to"
+  :protected_rate | _            => "Protected rate"
+}
+
 const label_width = 18
 
 pub fn show(edit app: App) {
   :form(shown) = app.dialog else return
   var form = copy shown
-  (title, labels) = captions(form.subject)
-  ui.dialog("form", title, width: :fixed(62), () => {
-    is_done = fields(edit form, labels)
+  ui.dialog("form", title(form.subject), width: :fixed(62), () => {
+    is_done = fields(edit form)
     finish_clearing(edit form)
     if form.subject is :home(_) { area_choice(edit form, app.table.sheet) }
     ui.text(form.problem, style: ui.theme().error)
     ui.label("Enter next or accept  Ctrl-U clear  Esc cancel", style: cells.muted_style)
     app.dialog = :form(form)
-    if is_done and app.submit_form() is some(bad_field) { ui.focus(field_names[bad_field]) }
+    if is_done and app.submit_form() is some(bad_field) { ui.focus(bad_field.name) }
     if ui.is_pressed(:escape) { app.dialog = :closed }
   })
 }
 
 // Returns true when Enter is pressed in the last field.
-fn fields(edit form: Form, labels: [Str]) -> Bool {
+fn fields(edit form: Form) -> Bool {
   var is_done = false
-  for at, label in labels {
+  order = form.fields.keys()
+  for at, field in order {
     ui.row(() => {
-      ui.label(label, width: :fixed(label_width))
-      if ui.text_input(field_names[at], edit form.fields[at]) {
-        if at + 1 < labels.size { ui.focus(field_names[at + 1]) } else { is_done = true }
+      ui.label(label(field, form.subject), width: :fixed(label_width))
+      if ui.text_input(field.name, edit form.fields[field]) {
+        if order.get(at + 1) is some(next) { ui.focus(next.name) } else { is_done = true }
       }
     })
   }
@@ -53,8 +61,8 @@ fn fields(edit form: Form, labels: [Str]) -> Bool {
 // An input's own Ctrl-U cuts only what's left of the cursor, so this empties the rest. It waits for
 // the next pass, in which the input gets the key, or Ctrl-Y would have nothing to bring back.
 fn finish_clearing(edit form: Form) {
-  for at, edit field in form.fields {
-    if form.is_clearing and ui.has_focus(field_names[at]) { field.clear() }
+  for field, edit typed in form.fields {
+    if form.is_clearing and ui.has_focus(field.name) { typed.clear() }
   }
 
   form.is_clearing = false

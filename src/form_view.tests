@@ -17,8 +17,9 @@ test "Ctrl-U clears a field from its start, or from its middle" {
 test "in any form, Ctrl-U empties just the field that she's in, wherever the cursor is" {
   var clerk = Clerk(small_county(16))
   opened = clerk.form_after(each("a", "e", "2a", "2e", "3a", "3e", "c", "p"))
-  field = each(0..opened.fields.size)
-  var expected = clerk.form_after("é9\t".repeat(opened.fields.size) + "\t".repeat(field))
+  position = each(0..opened.fields.size)
+  field = opened.fields.keys()[position]
+  var expected = clerk.form_after("é9\t".repeat(opened.fields.size) + "\t".repeat(position))
   steps = each(0..=expected.fields[field].char_count())
   expected.fields[field] = ""
   expect clerk.form_after(left.repeat(steps) + clear) == expected
@@ -28,13 +29,13 @@ test "in any form, Ctrl-U empties just the field that she's in, wherever the cur
 
 test "after Ctrl-U at the end of a field, Ctrl-Y or Ctrl-_ brings its text back" {
   var clerk = Clerk(small_county(16))
-  expect clerk.form_after("e{clear}{each("\x19", "\x1f")}").fields[0] == "Fire"
+  expect clerk.form_after("e{clear}{each("\x19", "\x1f")}").fields[:name] == "Fire"
 }
 
 test "after Ctrl-U anywhere else, Ctrl-Y brings back nothing, but Esc keeps the old value" {
   var clerk = Clerk(cedar_county())
   moves = each("{left}{left}", "{home_key}")
-  expect clerk.form_after("e{moves}{clear}\x19").fields == ["", "610,000.00"]
+  expect clerk.form_after("e{moves}{clear}\x19").fields.values() == ["", "610,000.00"]
   expect clerk.press(escape)[3].starts_with("1 Library 610,000.00")
   expect clerk.press("u").has("There's nothing to undo.")
 }
