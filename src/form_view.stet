@@ -1,4 +1,5 @@
 // The dialog in which a form is filled in.
+import bytes { Bytes, encode_to, try_decode }
 import extra/term_ui as ui
 import ./app { App }
 import ./cells
@@ -27,12 +28,16 @@ table label(field: Field, subject: Subject) -> Str {
 
 const label_width = 18
 
+// Whether Ctrl-U has been pressed, and its field has yet to be emptied.
+type Clearing = idle | pending
+
+Clearing is Bytes
+
 pub fn show(edit app: App) {
   :form(shown) = app.dialog else return
   var form = copy shown
   ui.dialog("form", title(form.subject), width: :fixed(62), () => {
     is_done = fields(edit form)
-    finish_clearing(edit form)
     if form.subject is :home(_) { area_choice(edit form, app.table.sheet) }
     ui.text(form.problem, style: ui.theme().error)
     ui.label("Enter next or accept  Ctrl-U clear  Esc cancel", style: cells.muted_style)
@@ -44,6 +49,24 @@ pub fn show(edit app: App) {
 
 // Returns true when Enter is pressed in the last field.
 fn fields(edit form: Form) -> Bool {
+  var is_done = false
+  ui.with_state(
+    "clearing",
+    "fields",
+    Clearing.idle,
+    try_decode<Clearing>,
+    encode_to<Clearing>,
+    (edit clearing) => {
+      is_done = inputs(edit form)
+      if clearing is :pending { finish_clearing(edit form) }
+      clearing = watch_for_ctrl_u()
+    },
+  )
+
+  is_done
+}
+
+fn inputs(edit form: Form) -> Bool {
   var is_done = false
   order = form.fields.keys()
   for at, field in order {
@@ -58,18 +81,24 @@ fn fields(edit form: Form) -> Bool {
   is_done
 }
 
-// An input's own Ctrl-U cuts only what's left of the cursor, so this empties the rest. It waits for
-// the next pass, in which the input gets the key, or Ctrl-Y would have nothing to bring back.
-fn finish_clearing(edit form: Form) {
-  for field, edit typed in form.fields {
-    if form.is_clearing and ui.has_focus(field.name) { typed.clear() }
-  }
-
-  form.is_clearing = false
+// This sees the key a pass before the input does, and passes it on.
+fn watch_for_ctrl_u() -> Clearing {
+  var clearing = Clearing.idle
   ui.intercept_keys(event => {
-    form.is_clearing = event is :key(:char('u'), :ctrl)
+    if event is :key(:char('u'), :ctrl) { clearing = :pending }
     false
   })
+
+  clearing
+}
+
+// An input's own Ctrl-U cuts only what's left of the cursor, so this then empties the rest. At the
+// end of a field that's nothing, and Ctrl-Y can bring back what the input cut. Anywhere else, the
+// input finds its text changed and forgets the cut, so Ctrl-Y brings back nothing.
+fn finish_clearing(edit form: Form) {
+  for field, edit typed in form.fields {
+    if ui.has_focus(field.name) { typed.clear() }
+  }
 }
 
 // The list takes no focus, so Up and Down choose the area from either field.

@@ -16,8 +16,6 @@ pub data Form {
   fields: Map<Field, Text>,
   area: Size,
   problem: Text = "",
-  // Ctrl-U has been pressed, and its field has yet to be emptied.
-  is_clearing: Bool = false,
 }
 
 pub data BadField { field: Field, message: Text }
