@@ -1,5 +1,5 @@
-// The copies that keep changes which couldn't be saved. They're beside the worksheet, and are named
-// FILE.unsaved-1, FILE.unsaved-2 and so on.
+// The copies that keep what would otherwise be lost: changes that couldn't be saved, and whatever w
+// writes over. They're beside the worksheet, as FILE.unsaved-1, FILE.unsaved-2 and so on.
 import big { Nat }
 import io
 import system { Setting }

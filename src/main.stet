@@ -75,7 +75,7 @@ fn run_on_screen(edit state: State, options: Options) -> ui.Ending {
 
 fn save_or_keep(edit state: State, file: cli.File) {
   // Quitting never writes over a change that was made elsewhere.
-  claim before saving.Saver.save(overwrites: replaced) { replaced is none }
+  claim before saving.Saver.save(replacing: replaced) { replaced is none }
 
   // Changes that aren't saved go in a copy, and are printed just if that fails too.
   claim succeeds == (saving.Saver.finish returned _)

@@ -16,7 +16,7 @@ pub type Saver {
   // The hashes of what the file may hold, if nobody else has changed it. A save that failed may
   // still have been written, so there can be several.
   own_versions: List<[u8; 32]> = [],
-  // This is zero if the file has none of this run's changes.
+  // This is zero until one of this run's changes has been saved.
   saved_revision: Int = 0,
   conflict: Conflict? = none,
 }
@@ -35,20 +35,19 @@ pub fn load(path: Path) -> (Worksheet, Saver) {
   (worksheet_json.decode(contents), Saver { own_versions: [sha256.sha256(contents)] })
 }
 
-// Saves the worksheet if it has changed since it was last saved. `overwrites` is the one version
-// from elsewhere that it may replace. It's private, so that claims cover all of its callers.
-fn Saver.save(edit self, path: Path, app: App, overwrites: [u8]? = none) {
+// `replacing` is the one version from elsewhere that this may write over. It's private, so that
+// claims cover all of its callers.
+fn Saver.save(edit self, path: Path, app: App, replacing: [u8]? = none) {
   // A revision counts as saved only once it has been written.
   claim @saved_revision == if succeeds { app.revision } else { old @saved_revision }
-  claim if succeeds and app.revision != old @saved_revision { io.update returned _ }
+  claim if succeeds { io.update returned _ }
   claim never uses files except [io.update]
 
-  if app.revision == @saved_revision { return }
   contents = worksheet_json.encode(app.table.sheet)
   version = sha256.sha256(contents)
   @own_versions.push_unique(version)
   io.update(path, wait: wait_for_other_save, found => {
-    if found is some(bytes) and not @is_own(bytes) and overwrites != bytes {
+    if found is some(bytes) and not @is_own(bytes) and replacing != bytes {
       fail ChangedElsewhere { contents: bytes }
     }
 
@@ -61,8 +60,11 @@ fn Saver.save(edit self, path: Path, app: App, overwrites: [u8]? = none) {
 // Call this at the end, since the file may have been replaced or removed after the last save, and
 // then this run has the only copy of her changes.
 pub fn Saver.finish(edit self, path: Path, app: App) {
-  if @saved_revision > 0 and not @is_intact(path) { @saved_revision = 0 }
-  @save(path, app)
+  claim @saved_revision == if succeeds { app.revision } else { old @saved_revision }
+  claim if succeeds and app.revision != old @saved_revision { io.update returned _ }
+
+  has_lost_a_save = @saved_revision > 0 and not @is_intact(path)
+  if has_lost_a_save or app.revision != @saved_revision { @save(path, app) }
 }
 
 fn Saver.is_intact(self, path: Path) -> Bool {
@@ -76,19 +78,19 @@ fn Saver.overwrite(edit self, file: cli.File, edit app: App) {
   @save(file.path(), app) catch ChangedElsewhere(theirs) {
     kept = copies.keep(file.setting(), theirs.contents)
     app.notice = "The other version is kept beside this file, in {copies.file_name(kept)}"
-    @save(file.path(), app, overwrites: theirs.contents)
+    @save(file.path(), app, replacing: theirs.contents)
   }
 }
 
 // Call this from the view. After a failure, the clerk is told and the save is tried again.
 pub fn Saver.autosave(edit self, file: cli.File, edit app: App) {
-  claim before Saver.save(overwrites: replaced) {
+  claim before Saver.save(replacing: replaced) {
     replaced is none
       or (old @conflict is not none and last ui.is_pressed(key: :char('w')) returned true)
   }
 
   // What was put there from elsewhere is kept before it's written over.
-  claim before Saver.save(overwrites: replaced) {
+  claim before Saver.save(replacing: replaced) {
     if replaced is some(theirs) { copies.keep(contents: theirs) returned _ }
   }
 
