@@ -17,8 +17,6 @@ pub type App {
   pub dialog: Dialog = :closed,
   // A message that stays until the next key.
   pub notice: Text = "",
-  // A warning that stays until the worksheet has been saved.
-  pub save_problem: Text = "",
   // This goes up whenever the table is replaced.
   pub readonly revision: Int = 0,
   pub readonly past: List<Version> = [],

@@ -40,5 +40,7 @@ pub fn Clerk.highlighted(edit self) -> Text {
 }
 
 fn Clerk.render(edit self) -> tui.Frame {
-  @session.render((edit provider) => with ui.View = edit provider { view.show(edit @app) })
+  @session.render((edit provider) => with ui.View = edit provider {
+    view.show(edit @app, save_warning: none)
+  })
 }

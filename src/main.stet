@@ -62,7 +62,7 @@ fn open_worksheet(file: cli.File) -> State {
 fn run_on_screen(edit state: State, options: Options) -> ui.Ending {
   (ending, received) = terminal.full_screen(time_to_stop, screen => with ScreenIo = screen.io() {
     ui.run(edit state, (edit draft, edit provider) => with ui.View = edit provider {
-      view.show(edit draft.app)
+      view.show(edit draft.app, draft.saver.warning())
       exporting.handle_keys(edit draft.app, options.export_path(), options.file.path())
       draft.saver.autosave(options.file, edit draft.app)
     })

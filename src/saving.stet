@@ -5,6 +5,7 @@ import sha256
 import extra/term_ui as ui
 import ./app { App }
 import ./copies
+import ./save_problems { SaveProblem }
 import ./worksheet { Worksheet }
 import ./worksheet_json
 
@@ -18,11 +19,9 @@ pub type Saver {
   own_versions: List<[u8; 32]> = [],
   // This is zero until one of this run's changes has been saved.
   saved_revision: Int = 0,
-  conflict: Conflict? = none,
+  // This stays until a save goes through.
+  problem: SaveProblem? = none,
 }
-
-// The file was found to have been changed elsewhere, and no save has gone through since.
-type Conflict = noticed | overwrite_failed
 
 pub data ChangedElsewhere { contents: List<u8> }
 
@@ -34,6 +33,8 @@ pub fn load(path: Path) -> (Worksheet, Saver) {
 
   (worksheet_json.decode(contents), Saver { own_versions: [sha256.sha256(contents)] })
 }
+
+pub fn Saver.warning(self) -> Text? { @problem?.warning() }
 
 // `replacing` is the one version from elsewhere that this may write over. It's private, so that
 // claims cover all of its callers.
@@ -73,20 +74,11 @@ fn Saver.is_intact(self, path: Path) -> Bool {
 
 fn Saver.is_own(self, contents: [u8]) -> Bool { @own_versions.has(sha256.sha256(contents)) }
 
-// Keeps a copy of what was put in the file from elsewhere, and then saves over just that.
-fn Saver.overwrite(edit self, file: cli.File, edit app: App) {
-  @save(file.path(), app) catch ChangedElsewhere(theirs) {
-    kept = copies.keep(file.setting(), theirs.contents)
-    app.notice = "The other version is kept beside this file, in {copies.file_name(kept)}"
-    @save(file.path(), app, replacing: theirs.contents)
-  }
-}
-
 // Call this from the view. After a failure, the clerk is told and the save is tried again.
 pub fn Saver.autosave(edit self, file: cli.File, edit app: App) {
   claim before Saver.save(replacing: replaced) {
     replaced is none
-      or (old @conflict is not none and last ui.is_pressed(key: :char('w')) returned true)
+      or (old @problem is some(:conflict(_)) and last ui.is_pressed(key: :char('w')) returned true)
   }
 
   // What was put there from elsewhere is kept before it's written over.
@@ -94,38 +86,58 @@ pub fn Saver.autosave(edit self, file: cli.File, edit app: App) {
     if replaced is some(theirs) { copies.keep(contents: theirs) returned _ }
   }
 
-  // A panic puts this record back as it was before the event, but not the file. So a version has to
-  // be known as our own before the event that writes it.
+  @record_version(app)
+  if app.revision == @saved_revision { return }
+
+  is_due = @run_timer()
+  if @has_conflict() and ui.is_pressed(:char('w')) {
+    @try_overwrite(file, edit app)
+  } else if is_due {
+    @try_save(file.path(), app)
+  }
+}
+
+// A panic puts the Saver back as it was before the event, but not the file. So a version has to be
+// known as our own before the event that writes it.
+fn Saver.record_version(edit self, app: App) {
   if ui.has_changed("revision", "{app.revision}") {
     @own_versions.push_unique(sha256.sha256(worksheet_json.encode(app.table.sheet)))
   }
+}
 
-  if app.revision == @saved_revision { return }
-  is_due = if app.save_problem.is_empty() {
-    ui.every("save", save_delay)
-  } else {
-    ui.every("retry", retry_delay)
-  }
+// Returns true when it's time to save, or to try again. The timer runs only while this is called.
+fn Saver.run_timer(self) -> Bool {
+  if @problem is none { ui.every("save", save_delay) } else { ui.every("retry", retry_delay) }
+}
 
-  overwrites = @conflict is not none and ui.is_pressed(:char('w'))
-  if not (is_due or overwrites) { return }
+fn Saver.has_conflict(self) -> Bool { @problem is some(:conflict(_)) }
 
-  {
-    if overwrites { @overwrite(file, edit app) } else { @save(file.path(), app) }
-    app.save_problem.clear()
-  } catch e {
+fn Saver.try_save(edit self, path: Path, app: App) {
+  @save(path, app) catch e {
     // A retry mustn't take away the reason that w failed.
-    if @conflict == :overwrite_failed and not overwrites { return }
-    match e {
-      ChangedElsewhere(_) => {
-        @conflict = :noticed
-        app.save_problem = "NOT SAVED: the file was changed elsewhere. Press w to write over it, after keeping a copy of it, or q to leave it alone, keep this version in a copy beside it and quit."
-      }
-      io.Error(problem) if overwrites => {
-        @conflict = :overwrite_failed
-        app.save_problem = "NOT SAVED: {problem}. Press w to try again to keep a copy of the file and write over it, or q to quit and keep this version in a copy, or print it if that fails too."
-      }
-      io.Error(problem) => app.save_problem = "NOT SAVED, still trying: {problem}. Press q to quit and keep this version in a copy, or print it if that fails too."
+    if @problem is some(:conflict(:overwrite_failed(_))) { return }
+    @problem = match e {
+      ChangedElsewhere(_) => :conflict(:noticed)
+      io.Error(cause) if @has_conflict() => :conflict(:retry_failed(cause))
+      io.Error(cause) => :failed(cause)
     }
+  }
+}
+
+fn Saver.try_overwrite(edit self, file: cli.File, edit app: App) {
+  @overwrite(file, edit app) catch e {
+    @problem = match e {
+      ChangedElsewhere(_) => :conflict(:noticed)
+      io.Error(cause) => :conflict(:overwrite_failed(cause))
+    }
+  }
+}
+
+// Keeps a copy of what was put in the file from elsewhere, and then saves over just that.
+fn Saver.overwrite(edit self, file: cli.File, edit app: App) {
+  @save(file.path(), app) catch ChangedElsewhere(theirs) {
+    kept = copies.keep(file.setting(), theirs.contents)
+    app.notice = "The other version is kept beside this file, in {copies.file_name(kept)}"
+    @save(file.path(), app, replacing: theirs.contents)
   }
 }

@@ -11,7 +11,7 @@ import ./homes_view
 import ./selection { Tab }
 import ./worksheet { Worksheet }
 
-pub fn show(edit app: App) {
+pub fn show(edit app: App, save_warning: Str?) {
   ui.intercept_keys(_ => {
     app.notice.clear()
     false
@@ -29,10 +29,7 @@ pub fn show(edit app: App) {
     :homes => homes_view.show(edit app)
   }
 
-  if not app.save_problem.is_empty() {
-    ui.text(app.save_problem, style: Style { color: :red, bold: true })
-  }
-
+  if save_warning is some(warning) { ui.text(warning, style: Style { color: :red, bold: true }) }
   if not app.notice.is_empty() { ui.text(app.notice, style: Style { bold: true }) }
   shortcuts(edit app)
   ui.key_help()
