@@ -1,5 +1,5 @@
 // The dialog in which a form is filled in.
-import bytes { Bytes, encode_to, try_decode }
+import bytes { encode_to, try_decode }
 import extra/term_ui as ui
 import ./app { App }
 import ./cells
@@ -28,11 +28,6 @@ table label(field: Field, subject: Subject) -> Str {
 
 const label_width = 18
 
-// Whether Ctrl-U has been pressed, and its field has yet to be emptied.
-type Clearing = idle | pending
-
-Clearing is Bytes
-
 pub fn show(edit app: App) {
   :form(shown) = app.dialog else return
   var form = copy shown
@@ -50,18 +45,13 @@ pub fn show(edit app: App) {
 // Returns true when Enter is pressed in the last field.
 fn fields(edit form: Form) -> Bool {
   var is_done = false
-  ui.with_state(
-    "clearing",
-    "fields",
-    Clearing.idle,
-    try_decode<Clearing>,
-    encode_to<Clearing>,
-    (edit clearing) => {
-      is_done = inputs(edit form)
-      if clearing is :pending { finish_clearing(edit form) }
-      clearing = watch_for_ctrl_u()
-    },
-  )
+
+  // Ctrl-U is seen a pass before the input gets it, and is remembered until then.
+  ui.with_state("ctrl-u", "fields", false, try_decode<Bool>, encode_to<Bool>, (edit is_seen) => {
+    is_done = inputs(edit form)
+    if is_seen { finish_clearing(edit form) }
+    is_seen = watch_for_ctrl_u()
+  })
 
   is_done
 }
@@ -81,15 +71,15 @@ fn inputs(edit form: Form) -> Bool {
   is_done
 }
 
-// This sees the key a pass before the input does, and passes it on.
-fn watch_for_ctrl_u() -> Clearing {
-  var clearing = Clearing.idle
+// Returns true at Ctrl-U, which still goes on to the input.
+fn watch_for_ctrl_u() -> Bool {
+  var is_pressed = false
   ui.intercept_keys(event => {
-    if event is :key(:char('u'), :ctrl) { clearing = :pending }
+    is_pressed = event is :key(:char('u'), :ctrl)
     false
   })
 
-  clearing
+  is_pressed
 }
 
 // An input's own Ctrl-U cuts only what's left of the cursor, so this then empties the rest. At the
