@@ -7,6 +7,21 @@ type Climb { parts: List<Rate>, shares: List<Rate>, largest: Rate, unit: Unit }
   claim @parts.size == @shares.size and @largest > 0
   claim every at, part in @parts { 0 <= part <= @largest and @shares[at] >= 0 }
 
+// A district's share at a level.
+spec fn Climb.share_at(self, at: Int, level: Int) -> Int {
+  exact = level * (@parts.get(at) else 0) / @largest
+  exact - exact % @unit.units
+}
+
+spec fn Climb.gain(self, at: Int, level: Int) -> Int {
+  max(@share_at(at, level) - (@shares.get(at) else 0), 0)
+}
+
+// The room that some districts would take up, in rising to a level.
+spec fn Climb.load(self, districts: [Size], level: Int) -> Int {
+  districts.sum(at => @gain(at, level))
+}
+
 // Returns what each district has to gain to reach a level.
 fn Climb.gains(self, level: Rate) -> List<Rate> {
   proved require level >= 0
@@ -77,4 +92,18 @@ fn districts_by_area(districts: [District]) -> Map<Size, List<Size>> {
   }
 
   covering
+}
+
+// The map lists which of the first `count` districts cover each area.
+spec fn lists_districts(
+  covering: Map<Size, List<Size>>,
+  districts: [District],
+  count: Int,
+) -> Bool {
+  0 <= count <= districts.size
+    and (every area: Size {
+      (covering.get(area) else [])
+        == range_list(0, count).filter(at => districts[at].areas.has(area))
+    })
+    and every _, over in covering { over.size > 0 }
 }

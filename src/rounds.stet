@@ -1,16 +1,5 @@
-// Hands out units of rate by turns, one rank after another.
+// Hands out units of rate by turns, one rank after another. turns.stet defines the claims' terms.
 part of trimming
-
-// The turn at which a district's share would reach `share`, of the `part` that it's after.
-pub spec data Turn { district: Int, rank: Int, share: Int, part: Int }
-
-// A later rank goes first. Within one, the smaller fraction does, or in a tie the later district.
-pub spec fn precedes(turn: Turn, other: Turn) -> Bool {
-  opaque
-  if turn.rank != other.rank { return turn.rank > other.rank }
-  turn.share * other.part < other.share * turn.part
-    or (turn.share * other.part == other.share * turn.part and turn.district > other.district)
-}
 
 // `room` has an item for each area, and the other lists have one for each district.
 type Round {

@@ -1,5 +1,5 @@
 // Trims rates, in the clerk's order, until every area is within the cap.
-part rounds, levels, trimming_proofs
+part turns, rounds, levels, trimming_proofs
 
 import ./amounts { Cap, Rate, Unit }
 import ./worksheet { District, are_ranks_of }
@@ -16,6 +16,8 @@ spec fn rate_in(area: Size, at: Int, districts: [District], rates: [Rate]) -> In
     0
   }
 }
+
+spec fn is_whole(rate: Int, unit: Int) -> Bool { unit > 0 and rate % unit == 0 }
 
 // Of a district's areas, this one has the least room once that district and those after it have
 // their rates, or in a tie is the first.
