@@ -1,5 +1,8 @@
 // Trims rates, in the clerk's order, until every area is within the cap.
-part turns, rounds, levels, trimming_proofs
+part turns, rounds, levels
+part trimming_proofs/sums, trimming_proofs/turn_order, trimming_proofs/single_turns
+part trimming_proofs/skipped_turns, trimming_proofs/two_rounds
+part trimming_proofs/fairness, trimming_proofs/plain_order
 
 import ./amounts { Cap, Rate, Unit }
 import ./worksheet { District, are_ranks_of }
@@ -151,18 +154,3 @@ pub fn trim(
 }
 
 pub fn round_down(rate: Rate, unit: Unit) -> Rate { rate - rate % unit.units }
-
-// No rate is negative, so a sum that starts earlier in the order is at least as large.
-pub proof fn earlier_rates_add(
-  first: Int,
-  later: Int,
-  area: Size,
-  districts: [District],
-  rates: [Rate],
-) {
-  require 0 <= first <= later <= districts.size and every rate in rates { rate >= 0 }
-
-  claim combined_from(first, area, districts, rates) >= combined_from(later, area, districts, rates)
-
-  if first < later { earlier_rates_add(first + 1, later, area, districts, rates) }
-}
