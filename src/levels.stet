@@ -57,10 +57,6 @@ fn Climb.highest_level(self, ceiling: Rate, covering: Map<Size, List<Size>>, roo
     invariant every area, over in covering { tight.has(area) or @load(over, high) <= room[area] }
 
     gains = @gains(level)
-    prove every _, over in covering { @load(over, level) <= @load(over, high) } by {
-      load_rises(self, over, level, high)
-    }
-
     overfull = tight.filter(area => covering[area].sum(at => gains[at]) > room[area])
     prove every area, over in covering { overfull.has(area) or @load(over, level) <= room[area] }
     if overfull.is_empty() { low = level } else { (high, tight) = (level, overfull) }

@@ -48,8 +48,6 @@ fn hand_out(districts: [District], ranks: [Int], parts: [Rate], unit: Unit, room
     // Nothing has been handed out or cut ahead of its turn.
     invariant round.is_in_turn()
     invariant start <= end <= districts.size and (start > 0 or end == 0)
-    invariant every at in end..districts.size { not round.is_waiting(at) }
-    invariant every at in start..end { ranks[at] == ranks[start - 1] }
 
     if start > 0 and ranks[start - 1] == ranks[start] { continue }
     if end - start == 1 { round.serve_alone(start) } else { round.serve_rank(start, end) }
@@ -175,11 +173,6 @@ fn Round.due_in_order(self, start: Size, end: Size, level: Rate, largest: Rate) 
   var due = List<Size>()
   for at in start..end {
     invariant every other in due { start <= other < at and @is_due(other, level, largest) }
-    invariant every other in start..at {
-      if @is_due(other, level, largest) { due.has(other) }
-    }
-
-    invariant every other in due { (@shares[other] + @unit.units) * largest <= i128.max_value() }
     invariant due.all_distinct(other => other)
 
     if @is_waiting(at) and (@shares[at] + @unit.units) * largest <= level * @parts[at] {

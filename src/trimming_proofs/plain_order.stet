@@ -68,7 +68,6 @@ pub proof fn plain_order_names_tightest(outcome: Outcome, at: Size, area: Size) 
     combined_from(at, other, districts, rates) < most
       or (combined_from(at, other, districts, rates) == most and area <= other)
   } by {
-    earlier_rates_add(0, at, other, districts, rates)
     sum_is_whole(at, other, districts, rates, outcome.unit)
   }
 }

@@ -11,12 +11,6 @@ proof fn share_is_rounded_down(climb: Climb, at: Int, level: Int) {
   claim if level <= climb.largest { climb.share_at(at, level) <= climb.parts[at] }
 }
 
-proof fn load_rises(climb: Climb, districts: [Size], low: Int, high: Int) {
-  require 0 <= low <= high and every at in districts { at < climb.parts.size }
-
-  claim climb.load(districts, low) <= climb.load(districts, high)
-}
-
 // The gains take each district of the rank that's waiting as near to the level as whole units can.
 proof fn gains_reach_level(round: Round, start: Int, climb: Climb, level: Int, gains: [Rate]) {
   require 0 <= start <= round.shares.size - gains.size and gains.size == climb.parts.size
