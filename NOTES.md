@@ -47,6 +47,9 @@ These are the rules that neither SPEC.md nor README.md gives. The owner decided 
 - A request or a value is from $0 to $999,999,999,999.99. A typed number with too many places, even
   zeros, or with a comma that isn't between thousands, is refused and never rounded.
 - A new district covers no area, and has no protected rate.
+- To tidy a name, a form drops U+200B, U+2060, U+FEFF and U+00AD, makes each run of spaces or no-break
+  spaces (U+00A0) one space, and trims the ends. Any other kind of space or invisible character, or a
+  letter from another alphabet, still makes a different name, even if the two look the same.
 - A form tidies its name even if she didn't retype it. So a row whose name in the file is untidy gets
   the tidy one when it's edited, and has to be given another if that's blank or taken.
 - After Ctrl-U at the end of a field, Ctrl-Y brings its text back. From anywhere else in the field, it
@@ -57,7 +60,9 @@ These are the rules that neither SPEC.md nor README.md gives. The owner decided 
   marked and exported even if it's less than a unit, or the district has nothing to tax.
 - A cut district's explanation names even those of its rank that lose nothing. They come before the
   other areas that the cut reaches. The panel has seven lines.
-- A number, a title or an explanation that doesn't fit ends in an ellipsis, even among the names of
+- A name that's cut shares the room between its start and its end as evenly as whole characters allow,
+  and any odd column goes to the start. So names that differ only in the middle can read alike.
+- A number, a title or a sentence that doesn't fit ends in an ellipsis, even among the names of
   those who share a rank. The export has every digit.
 - Undo and redo also put back the selection in the list below an area or a home. They don't move her
   between that list and the table above it.

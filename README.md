@@ -1,55 +1,177 @@
 # Overlapping tax levy table
 
-A full-screen terminal worksheet for a county clerk. It turns the budgets of overlapping districts
-into property tax rates, trims them in her order where their sum passes a cap, and shows who loses
-revenue and what sample homes pay. Rates are in dollars per $1,000 of taxable value (mills).
+This is a full-screen terminal worksheet for a county clerk. It turns the budgets of overlapping
+school, fire and town districts into property tax rates. Where the rates add up to more than your cap,
+it trims districts in the order that you give, and shows who loses revenue and what sample homes pay.
+
+An *area* is a part of the county where every property pays toward the same districts. A district has
+one rate in all of its areas. Rates are in dollars per $1,000 of taxable value, also called mills.
+
+## From an empty worksheet to an export
+
+In a terminal of at least 80 by 24, build the program and name a file that doesn't exist yet:
 
     stet build
+    tmp/main tmp/county.json --export tmp/rates.csv
+
+Each change is saved as you make it. In the steps below, press Enter after each name or number.
+
+1. **Add the areas.** Press `2` and then `a`, and type `Village` and its taxable value, `1,000,000`.
+   Press `a` again, and type `Farms` and `3,000,000`.
+2. **Add the districts,** starting with the first to be trimmed. Press `1` to go to their tab.
+   - Press `a`, and type `Fire` and its request, `8,000`. Press Space to list the areas, `a` to check
+     them all, and Enter.
+   - Press `a`, and type `Town` and `5,000`. Press Space, Space again to check only Village, and Enter.
+   - Press `a`, and type `School` and `40,000`. Press Space, `a` and Enter.
+3. **Set the cap.** Press `c`, and type `16`. Press Enter once more to keep 0.001 as the *unit*, which
+   rates round down to.
+4. **See who loses.** Press Up twice to select Fire. The screens here leave out blank lines.
+
+```
+╭ Districts, first to be trimmed at the top ───────────────────────────────────╮
+│# District                          Request Needed   Rate  Shortfall Cause    │
+│1 Fire                             8,000.00  2.000  1.000   4,000.00 CAP      │
+│2 Town                             5,000.00  5.000  5.000       0.00          │
+│3 School                          40,000.00 10.000 10.000       0.00          │
+│In all, they raise $49,000.00 and are short $4,000.00.                        │
+╰──────────────────────────────────────────────────────────────────────────────╯
+╭ Fire ────────────────────────────────────────────────────────────────────────╮
+│ Raises $4,000.00 on $4,000,000.00 of value in 2 areas.                       │
+│ Loses $4,000.00 to the cap, and $0.00 to rounding.                           │
+│ Cut by 1.000 to keep Village within the cap. The cut also reaches Farms.     │
+╰──────────────────────────────────────────────────────────────────────────────╯
+```
+
+"Needed" is the rate that a district would have with no cap. Those come to 17 in Village, so Fire gives
+up 1, there and in Farms too.
+
+5. **Try a sample home.** Press `3` and then `a`, and type `Farmhouse` and `250,000`. It goes in Farms,
+   which is selected on the areas tab, unless you choose another area with Up or Down.
+
+```
+╭ Bill for Farmhouse ──────────────────────────────────────────────────────────╮
+│District                             Needed   Rate      Tax 1st half 2nd half │
+│Fire                                  2.000  1.000   250.00   125.00   125.00 │
+│School                               10.000 10.000 2,500.00 1,250.00 1,250.00 │
+│                    Total $2,750.00   1st half $1,375.00   2nd half $1,375.00 │
+╰──────────────────────────────────────────────────────────────────────────────╯
+```
+
+6. **Export.** Press `x`, and then `q` to quit. A spreadsheet can open tmp/rates.csv, which holds:
+
+```
+Trim order,District,Taxable value,Request,Needed per $1000,Rate per $1000,Raises,Shortfall,Lost to cap,Lost to rounding,Note,Protected per $1000
+1,Fire,4000000.00,8000.00,2.000,1.000,4000.00,4000.00,4000.00,0.00,Cut by the cap in Village,
+2,Town,1000000.00,5000.00,5.000,5.000,5000.00,0.00,0.00,0.00,,
+3,School,4000000.00,40000.00,10.000,10.000,40000.00,0.00,0.00,0.00,,
+```
+
+To explore a larger county, open a copy of the example:
+
     cp examples/cedar-county.json tmp/cedar.json
     tmp/main tmp/cedar.json --export tmp/cedar-rates.csv
 
-In the example, Millbrook Flats is over the cap, so the Library loses its whole rate everywhere, and
-Valley Fire loses part of its own. Press `]` to move the Library down the order, and Valley Fire
-takes the whole cut. Or press `s` on Valley Fire, and the two share it. Name a file that doesn't exist
-to start a county of your own. Each change is saved as you make it, as JSON. Use a terminal of at
-least 80 by 24.
+There the Library loses its whole rate, and Valley Fire part of its own. Press `]` to move the Library
+down the order, and Valley Fire takes the whole cut. Then press `s`, and the two share it.
+
+## Keys
 
 | Key | What it does |
 |-|-|
-| `1` `2` `3`, or Left and Right | Show the districts, the areas or the sample homes |
-| Up, Down | Select a row. Tab moves to the list below an area or a home, to scroll it |
-| `a`, `e` or Enter, `d` | Add, edit or delete a row. Nothing is deleted while you're in the list below an area or a home |
-| Space | Check off a district's areas, or an area's districts |
-| `[` `]` | Trim the selected district sooner or later |
-| `s` | Join the selected district's rank to the one above, or split the rank there |
-| `p` | Set the selected district's protected rate |
-| `c` | Set the cap, and the unit that rates round down to |
-| Ctrl-U | In a form, empty the field that you're in |
-| `u` `r` | Undo and redo, up to 100 changes |
-| `x` | Export each district's rate and shortfall as CSV, to `--export` or else ./levy-rates.csv |
-| `q` | Quit |
+| `1` `2` `3`, or Left and Right | Show the districts, the areas or the sample homes. |
+| Up, Down | Select a row. Tab moves to the list below an area or a home, and back. |
+| `a`, `e` or Enter, `d` | Add, edit or delete a row. Nothing is deleted while you're in a lower list. |
+| Space | Check off a district's areas, or an area's districts. |
+| `[` `]` | Trim the selected district sooner or later. |
+| `s` | Share a *rank* with the district above, or stop sharing. A rank's districts share a cut pro rata. |
+| `p` | Set a district's *protected rate*, which is cut only after all that's unprotected. |
+| `c` | Set the cap and the unit. |
+| Ctrl-U, Esc | In a form, empty the field that you're in, or cancel the form. |
+| `u` `r` | Undo and redo up to 100 changes. |
+| `x` | Export to the file after `--export`, or else to ./levy-rates.csv. |
+| `q` | Quit. |
 
-"Needed" is the rate that a district would have with no cap.
+## What's proved
 
-Undo and redo go to the tab where the change was made. Undo selects the row that was selected just
-before the change, and redo the one that was selected just after it.
+The compiler proves these for every worksheet.
 
-## Ranks and protected rates
+**Rates**
 
-A rank is one district, or several neighbors in the order that share a cut pro rata. The `#` column
-and the export's "Trim order" give its number: 1, 1, 2 and so on.
+- No area's combined rate is above the cap.
+- A needed rate is the most whole units that don't raise more than the request, or zero if there's
+  nothing to tax. The district's rate is a whole number of units too, and no higher.
+- No district is cut while all its areas have room for another unit.
+- In the area that's named for a cut, ranks are cut in your order, protected parts are cut last, and a
+  rank shares its cut fairly, to within a unit. The protected parts, and which area is named, are as
+  "The order of cuts" says below.
 
-- `s` joins the selected district's rank to the one above. If it already shares with the district
-  above, `s` splits the rank between those two. On the first row it's refused.
-- `[` or `]` takes a district out of a shared rank, into its own just before or after it. A district
-  that's alone passes the whole neighboring rank.
-- A new district is alone in the last rank. Nothing else joins or splits ranks, not even deleting a
-  district.
+**Figures**
+
+- What a district raises and its shortfall add up to its request. If it has anything to tax, the
+  shortfall is its loss to the cap plus its loss to rounding. The totals are the sums over all
+  districts. Every shortfall has a cause, which is CAP just when the rate is below the needed rate.
+- An area's Needed and Combined are the sums over its districts, and its Room is the cap less
+  Combined. It's AT CAP just when one more unit wouldn't fit. An area that's named for a cut always is.
+- A bill is the home's value times the combined rate, to the nearest cent. Its lines add up to it, and
+  so do its two installments. The halves add up to each line and to each installment. The odd cents go
+  where "Odd cents" says below.
+- "With no cap" is the value times the needed rates, to the nearest cent. A home saves that less its
+  bill, which is never negative, and is zero if none of its districts was cut.
+
+**Changes**
+
+- Adding, editing, moving, protecting or deleting a row, sharing a rank, or accepting a checklist does
+  that and leaves the rest of the worksheet as it was. Setting the cap and unit changes no row.
+- No district or home refers to an area that's gone. Deleting an area moves no home, and is refused
+  just when a home is in it.
+- No two districts, or two areas, share a name. A change that's refused for a name or a home changes
+  nothing.
+
+**Files**
+
+- Every change, undo and redo marks the worksheet as needing a save. A save that fails leaves that mark.
+- Only a save, a copy or an export writes to a file, and a copy only takes a name that's free.
+- An export replaces a file only after `y`, and after checking that it isn't the worksheet.
+- Only `w` gives a save permission to write over a change that was made elsewhere, and only for bytes
+  that it has already put in a copy.
+- If the last save of a run fails, the program tries to write a copy, and prints just when that fails.
+
+## What's only tested
+
+- **What you read.** The proofs stop at the numbers. The screens, the explanations and the export are
+  compared with a plain version for generated counties. The export of a county of 1,500 districts and
+  5,000 areas is checked with exact fractions.
+- **What you type.** Tests check that each key chooses the right change and row, what a form opens with,
+  accepts and refuses, how numbers and names are read, and what undo and redo bring back.
+- **That your work reaches the file, a copy or the printout,** and opens as you left it. That a save
+  notices a change from elsewhere, and keeps to its permission, is only tested too, as are the names of
+  copies and the messages about them. The tests use full and failing disks, power cuts, signals, closed
+  terminals, links and several windows on one file.
+- **That an export doesn't take the name of a worksheet that has no file yet.**
+- **That the rates are worked out quickly, or at all.** They're compared with handing out single units,
+  and are timed for 200 districts in one rank over 1,000 areas. Overflow, and that a row exists, are
+  checked as the program runs, so the proofs don't rule out a panic.
+
+## The finer rules
+
+NOTES.md has the rest of the rules, such as the limits on what you can type.
+
+### Ranks
+
+A rank is one district, or several neighbors in the order. The `#` column and the export's "Trim order"
+give its number, as in 1, 1, 2. A new district is alone in the last rank.
+
+`s` joins the selected district's rank to the one above, or splits the rank there if they're already
+one. It's refused on the first row. `[` or `]` takes a district out of a shared rank, into its own just
+before or after it. A district that's alone passes the whole neighboring rank. Moving or deleting a
+district doesn't change which of the others share a rank.
+
+### The order of cuts
 
 A protected rate is from 0 to 1000, with at most six places, and blank or zero means none. The table
-marks it with a P, and the explanation and the export's last column give it. A district's *protected
-part* is that rate rounded down to the unit, or its needed rate if that's less. The rest of its needed
-rate is its *unprotected part*.
+marks it with a P, and the explanation and the export give it. A district's *protected part* is that
+rate rounded down to the unit, or its needed rate if that's less. The rest of its needed rate is its
+*unprotected part*.
 
 The rates are as if units were handed out singly, from zero, in two rounds: first all the protected
 parts, then all the unprotected parts. Each round serves the ranks from last to first. Within a rank,
@@ -59,26 +181,46 @@ turn one of its areas has no room for a unit, it's cut, and gets no more in eith
 area that's full at that turn is named for the cut, and the explanation names the others in its rank
 that cover that area.
 
-The cap holds even against protected parts. If a rate is less than its protected part, the explanation
-and the export's note add "below its protected rate".
+### Odd cents
 
-## Installments
+Each line of a bill is the home's value times one district's rate, rounded up or down to a cent. Those
+with the largest fractions of a cent are rounded up, and in a tie the earlier one is.
 
-A bill is paid in two installments, which the homes tab shows beside its total. The first is half of
-the total, and takes the odd cent if there is one. The second is the rest.
+The first installment is half of the bill, and takes any odd cent. A line's two halves differ by at
+most a cent. Where several lines have an odd cent, the earlier ones put it in the 1st half until that
+installment is made up, and the rest put it in the 2nd.
 
-The "1st half" and "2nd half" columns show how much of each installment goes to each district. A
-line's halves add up to its tax, and each column adds up to its installment. So where several lines
-have an odd cent, the earlier ones put it in the 1st half until that installment is made up, and the
-rest put it in the 2nd. The example's Farmhouse has two such lines:
+### Undo
 
-    District           Tax   1st half   2nd half
-    Valley Fire     452.31     226.16     226.15
-    West Schools  3,844.94   1,922.47   1,922.47
-    County        1,234.31     617.15     617.16
-    Total         5,531.56   2,765.78   2,765.78
+Undo and redo go to the tab where the change was made. Undo selects the row that was selected just
+before the change, and redo the one that was selected just after it.
 
-## The file
+### Names
+
+Names that differ only in case, or in how an accent was typed, count as the same. Two homes may share a
+name. A form drops extra spaces and some invisible characters from a name, but the names in a file are
+read as they are.
+
+A name that doesn't fit in a table or a list loses its middle, as in "Fire Protecti…strict No. 12". The
+file and the export have every name whole.
+
+### Unsaved work
+
+If a run ends with changes that can't be saved, as when another window has written over the file,
+your version goes in a new file beside it, such as `cedar.json.unsaved-1`. That holds for `q`, Ctrl-C,
+a closed or failed terminal and SIGTERM. The closing message names the copy, which opens like any other
+worksheet. The program never deletes one, and until you do, opening the worksheet shows a notice that
+names the latest. A copy has the permissions of any new file, so it may be less private than the
+worksheet. If no copy can be written either, the worksheet is printed, and is lost if the terminal has
+closed.
+
+To write over a file that was changed elsewhere, press `w` at the NOT SAVED warning. It first keeps
+what's in the file as the next copy, byte for byte, and a notice names that. None is made if by then
+the file is missing, or holds this window's own version. If the copy can't be written, the file is left
+alone, the warning says why, and you can press `w` again. Another kind of program, such as an editor,
+can still lose a write that it makes in the instant before a save replaces the file.
+
+### The file
 
     {
       "cap": 10,
@@ -94,130 +236,5 @@ rest put it in the 2nd. The example's Farmhouse has two such lines:
 
 The districts are in the order of trimming. The first `rank` is 1, and each after it is the same as the
 one above, or one more. A district with no `rank` starts a new one, and one with no `protected_rate`
-has none, so an older worksheet opens with each district alone and unprotected. A file with any other
-rank, or with a protected rate that's out of range or finer than 0.000001, is refused. A save writes
+has none. A file with any other rank, or with an invalid protected rate, is refused. A save writes
 ranks only if one is shared. Earlier versions of the program refuse a file that has either field.
-
-## Unsaved work
-
-If a run ends with changes that can't be saved, as when another window has written over the file,
-your version goes in a new file beside it, such as `cedar.json.unsaved-1`. That holds for `q`, Ctrl-C,
-a closed or failed terminal and SIGTERM. The closing message names the copy, which is a whole worksheet
-and opens like any other. The program never deletes one, and until you do, opening the worksheet shows
-a notice that names the latest. If no copy can be written either, the worksheet is printed. A copy has
-the permissions of any new file, so others may be able to read it even if they can't read the worksheet.
-
-To write over a file that was changed elsewhere, press `w` at the NOT SAVED warning. It first keeps
-what's in the file as the next copy, byte for byte, even if that isn't a worksheet, and a notice names
-the copy. None is made if by then the file is missing, or holds this window's own version. If the copy
-can't be written, the file is left alone, the warning says why, and you can press `w` again.
-
-## Names
-
-A name that's accepted from a form is tidied first. U+200B, U+2060, U+FEFF and U+00AD are dropped,
-each run of spaces or no-break spaces (U+00A0) becomes one space, and the ends are trimmed. Apart from
-case, and how an accent was typed, any other difference still counts. So two names can look the same
-if one has another kind of space or invisible character, or a letter from another alphabet. The names
-in a file are read as they are, so a tidy name can also look like an untidy one that's already there.
-
-A name that doesn't fit in a table, a checklist or a form's list of areas loses its middle, as in
-"Fire Protecti…strict No. 12". Its start and its end share the room as evenly as whole characters allow,
-and any odd column goes to the start. So names that differ only in the middle can still read alike. The
-file and the export have every name whole.
-
-## What's proved
-
-The rates, for any worksheet:
-
-- No area's combined rate is above the cap.
-- A district's needed rate is the most whole units that don't raise more than it asked for, or zero if
-  it has nothing to tax. Its rate is a whole number of units too, and no higher.
-- Its protected part is the most whole units that pass neither its protected rate nor its needed rate.
-- No district is cut while all its areas have room for another unit.
-- The area named for a cut is the first of the district's areas that was full at its turn, in the order
-  given under "Ranks and protected rates". With no shared rank and no protection, that's the area where
-  the later districts leave the least room, or in a tie the first.
-- Ranks are cut in order. In the area named for a cut, no district of an earlier rank keeps more than
-  its protected part.
-- Protected parts are cut last. If a district is below its protected part, then in the area named for
-  its cut no district is above its own, and those of earlier ranks get nothing.
-- A rank shares a cut fairly, to within a unit. In the area named for the cut, no other district of the
-  rank keeps a larger fraction of its part than the cut one would with one more unit. That compares
-  their protected parts if the cut one is below its own, and otherwise their unprotected parts.
-
-The figures that come from those rates:
-
-- What a district raises and its shortfall add up to its request. If it has anything to tax, the
-  shortfall is its loss to the cap plus its loss to rounding. The totals are the sums over all
-  districts. Every shortfall has a cause, which is CAP just when the rate is below the needed rate.
-- An area's Needed and Combined are the sums over its districts, and its Room is the cap less
-  Combined. It's AT CAP just when one more unit wouldn't fit. An area that's named for a cut always is.
-- A bill's total is the home's value times the combined rate, to the nearest cent. Its lines, one for
-  each district that covers the home, add up to that total.
-- Each line is the value times that district's one rate, rounded up or down to a cent. Those with the
-  largest fractions of a cent are the ones rounded up, and in a tie the earlier district's.
-- A home's "With no cap" is its value times the needed rates, to the nearest cent. It saves that less
-  its bill, which is never negative, and is zero if none of its districts was cut.
-- A bill's two installments come to its total, and the first equals the second or is one cent more.
-- A line's halves come to its tax, differ by at most a cent, and are never negative. Each column of
-  halves adds up to its installment. Of the lines with an odd cent, it's the earlier ones that put it
-  in the 1st half.
-
-Changes to a worksheet:
-
-- Adding, editing, moving or deleting a row, or accepting a checklist, does that and leaves all else
-  as it was. Setting the cap and unit changes no row.
-- Deleting an area leaves every home in the area that it was in, and every district with the rest of
-  its areas and no others. It's refused just when a home is in the area.
-- Joining or splitting ranks changes only whether that district shares with the one above, and is
-  refused just on the first row. Protecting a district changes only its protected rate.
-- Moving or deleting a district doesn't change which of the others share a rank. One that's moved ends
-  up alone. It leaves its shared rank, or else passes one whole neighboring rank, if there is one.
-- No district or home refers to an area that isn't in the worksheet. No two districts, or two areas,
-  share a name, though two homes can.
-- A change that's refused for one of those reasons changes nothing.
-
-Files, of which only these parts are proved:
-
-- Every change, undo and redo marks the worksheet as needing a save. A save that fails leaves that mark.
-- Only a save, a copy or an export writes to a file.
-- An export replaces a file only after `y`, and after checking that it isn't the worksheet.
-- Only `w` gives a save permission to write over a change that was made elsewhere, and only for bytes
-  that it has already written to a copy. That a save notices such a change, and stops unless it has
-  permission for just those bytes, is only tested. Another kind of program, such as an editor, can still
-  lose a write that it makes in the instant before a save replaces the file.
-- A copy is written only under a name that's free.
-- If the last save of a run fails, the program tries to write a copy, and prints just when that fails
-  too. That the copy or the printout holds your work is only tested. A printout is lost if the terminal
-  has closed.
-
-## What's only tested
-
-The proofs of the figures stop at the numbers. Formatting them, putting each in its column, and the
-sentences that explain a cut are tested: all three tabs and the export are compared with a plain
-version, for generated counties with amounts, caps and units of any size. A script checks the export
-of a county of 1,500 districts and 5,000 areas with exact fractions. The mark and the words for a
-protected rate, and who is said to share a cut, are tested in the same way. So are the
-installments on the screen, and the example's bills are checked to fit whole at 80 by 24.
-
-That the rates are worked out quickly, or at all, is only tested. They're compared with handing out
-single units, and a script times changes to 200 districts in one rank over 1,000 areas.
-
-The proofs of a change start from the row and the values that it's given. That the keys choose the
-right change and row, what a form opens with, and undo and redo are tested, mostly against a plain
-model. So are the rows that undo and redo select, reading typed numbers, tidying names, and which
-spellings count as the same name. That a form accepts what's valid, and refuses the rest without
-changing anything, is only tested too.
-
-That your work reaches the file, and opens as you left it, is tested and not proved. Saving is tried
-with a full or failing disk, a power cut, signals, two runs on one file, and a file that's replaced or
-removed while it's open. That an export doesn't take the place of a worksheet that has no file yet is
-tested too.
-
-Where a copy goes, its number, the closing message and the notice are tested. So is that each way of
-ending, and a signal that comes meanwhile, lets the last save run. Keeping a copy is tried with a
-failing disk, links and files in its way, and several windows that end at once. A script closes a real
-terminal on unsaved changes. `w` is tried with any bytes in the file, a failing disk, a power cut, and
-several windows that press it at once.
-
-Overflow, and that a row exists, are checked at run time. The proofs don't rule out a panic.
