@@ -179,16 +179,20 @@ the turn goes to the district that, with one more unit, would have the smallest 
 for this round, or in a tie to the later one. A district stops when it has that whole part. If on its
 turn one of its areas has no room for a unit, it's cut, and gets no more in either round. The first
 area that's full at that turn is named for the cut, and the explanation names the others in its rank
-that cover that area.
+that cover that area. With no shared rank and no protection, it's the area where the later districts
+leave the least room.
+
+The cap holds even against protected parts. If a rate is less than its protected part, the explanation
+and the export's note add "below its protected rate".
 
 ### Odd cents
 
 Each line of a bill is the home's value times one district's rate, rounded up or down to a cent. Those
 with the largest fractions of a cent are rounded up, and in a tie the earlier one is.
 
-The first installment is half of the bill, and takes any odd cent. A line's two halves differ by at
-most a cent. Where several lines have an odd cent, the earlier ones put it in the 1st half until that
-installment is made up, and the rest put it in the 2nd.
+The first installment is half of the bill, and takes any odd cent. A line's two halves are never
+negative, and differ by at most a cent. Where several lines have an odd cent, the earlier ones put it in
+the 1st half until that installment is made up, and the rest put it in the 2nd.
 
 ### Undo
 
